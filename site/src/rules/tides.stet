@@ -1,0 +1,102 @@
+// When each bore comes, and how tall it is.
+import ./calendar { Time, Year, day, hour, last_year, minute, new_year, year_length }
+import ./moon { fortnight }
+
+// Half a lunar day, which is 12 hours and 25 minutes.
+pub const interval = 44_714
+const first_bore = 9 * hour + 40 * minute
+
+// These are noon on 20 March and the start of 23 September, counted from New Year.
+pub const march_equinox = 78 * day + 12 * hour
+pub const september_equinox = 265 * day
+const equinox_to_solstice = 94 * day
+
+// Heights are in centimetres.
+const neap_height = 40
+const moon_lift = 114
+const equinox_lift = 52
+pub const great_height = 200
+
+// Tides are numbered from the first of year 1, and the count runs on from year to year.
+pub type Tide = Int where 0 <= it <= last_year * year_length / interval + 100
+
+// When the bore passes the slipway.
+pub fn time_of(tide: Tide) -> Time { first_bore + tide * interval }
+
+// The first bore that comes at this time or after it.
+fn first_from(time: Time) -> Tide {
+  require time <= last_year * year_length
+  claim time <= time_of(result) < time + interval
+
+  (time - first_bore + interval - 1) / interval
+}
+
+pub fn first_of(year: Year) -> Tide { first_from(new_year(year)) }
+
+pub fn count_in(year: Year) -> Int {
+  claim 705 <= result <= 706
+
+  first_from(new_year(year) + year_length) - first_of(year)
+}
+
+// How far it is to the nearest equinox, which in late December is next year's.
+pub fn from_equinox(time: Time) -> Int {
+  since_new_year = time % year_length
+  from_march = (since_new_year - march_equinox).abs()
+  min(min(from_march, year_length - from_march), (since_new_year - september_equinox).abs())
+}
+
+// How well the sun and moon pull together, in thousandths. It's an arch that's round at new and
+// full moon and comes to a point at the half moons, and that's what scallops the fringe.
+fn pull(time: Time) -> Int {
+  claim 0 <= result <= 1000
+
+  astray = moon.from_new_or_full(time) * 2000 / fortnight
+  1000 - astray * astray / 1000
+}
+
+// What a perfect pull would add to the bore at this time of year.
+fn lift(time: Time) -> Int {
+  claim moon_lift <= result <= moon_lift + equinox_lift
+
+  moon_lift + equinox_lift * (equinox_to_solstice - from_equinox(time)) / equinox_to_solstice
+}
+
+// The bore's height at the slipway, in centimetres.
+pub fn height_of(tide: Tide) -> Int {
+  claim 40 <= result <= 206
+
+  neap_height + pull(time_of(tide)) * lift(time_of(tide)) / 1000
+}
+
+// The bore that's closest to the new or full moon that's closest to the September equinox.
+pub fn harvest_tide(year: Year) -> Tide {
+  claim first_of(year) <= result < first_of(year) + count_in(year)
+  claim (time_of(result) % year_length - september_equinox).abs() <= 8 * day
+  claim moon.from_new_or_full(time_of(result)) <= interval / 2
+
+  peak = moon.last_new_or_full(new_year(year) + september_equinox + fortnight / 2)
+  tide = first_from(peak - interval / 2)
+  proof calendar.counts_from_new_year(time_of(tide), year)
+  proof moon.is_no_further_than(time_of(tide), peak)
+  tide
+}
+
+pub proof fn comes_later_each_day(today: Tide, tomorrow: Tide) {
+  require tomorrow == today + 2
+  claim day + 50 * minute <= time_of(tomorrow) - time_of(today) <= day + 51 * minute
+}
+
+// Whatever their seasons, a bore within two days of a new or full moon is taller than one that's
+// within two days of a half moon.
+pub proof fn swells_with_the_moon(spring: Tide, neap: Tide) {
+  require moon.from_new_or_full(time_of(spring)) <= 2 * day
+  require moon.from_new_or_full(time_of(neap)) >= fortnight / 2 - 2 * day
+  claim height_of(spring) > height_of(neap)
+}
+
+// Every year has a two-metre bore, and none comes more than twelve days from an equinox.
+pub proof fn is_greatest_near_an_equinox(year: Year, tide: Tide) {
+  claim height_of(harvest_tide(year)) >= great_height
+  claim if height_of(tide) >= great_height { from_equinox(time_of(tide)) <= 12 * day }
+}
