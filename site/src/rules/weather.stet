@@ -11,7 +11,7 @@ const spell = 38 * hour
 pub table Wind | label: Str              | drag: Int {
   following    | "Sea breeze behind her" | -2
   still        | "No wind"               | 0
-  headwind     | "Headwind"              | 9
+  headwind     | "Headwind"              | 7
   gale         | "Gale in her face"      | 30
 }
 
@@ -25,9 +25,9 @@ pub fn is_harvest_calm(time: Time) -> Bool {
 
 table wind_for(season: Season, roll: Int) -> Wind {
   _                  | 1..=4   => :following
-  :winter or :autumn | 19..=20 => :gale
+  :winter or :autumn | 20      => :gale
   :summer            | 5..=18  => :still
-  _                  | 16..=20 => :headwind
+  _                  | 17..=20 => :headwind
   _                  | _       => :still
 }
 

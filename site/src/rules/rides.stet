@@ -1,0 +1,95 @@
+// How far she gets. A ride depends on nothing but the number of its tide.
+import ./calendar { Time, Year }
+import ./floods
+import ./river { Step, home }
+import ./tides { Tide }
+import ./weather { Wind }
+
+// She needs this many centimetres of wave under the board.
+pub const least_wave = 20
+
+// On a quiet day, the wave loses this many millimetres of height in each kilometre.
+const friction = 90
+
+// One wave, and what it's up against. `height` and `flood` are in centimetres.
+pub data Bore { time: Time, height: Int, wind: Wind, flood: Int }
+  where 40 <= height <= 206 and 0 <= flood <= 140
+
+pub fn bore_of(tide: Tide) -> Bore {
+  time = tides.time_of(tide)
+  Bore {
+    time,
+    height: tides.height_of(tide),
+    wind: weather.wind_at(time),
+    flood: floods.rise_at(time),
+  }
+}
+
+fn Bore.flood_drag(self) -> Int { (@flood + 1) / 2 }
+
+// The millimetres that this wave loses in each kilometre.
+pub fn Bore.drag(self) -> Int { friction + @wind.drag + @flood_drag() }
+
+pub fn Bore.height_at(self, step: Step) -> Int { @height - @drag() * step / 100 }
+
+// Where the sand is bare, the wave has to cover it and still have enough left to float her.
+pub fn Bore.carries_her_at(self, step: Step) -> Bool {
+  @height_at(step) - river.bare_sand(@time, step) >= least_wave
+}
+
+pub table Ending | label: Str {
+  faded          | "faded"
+  aground        | "ran aground"
+  blown_flat     | "blown flat"
+  flooded_out    | "flooded out"
+  home           | "home!"
+}
+
+pub data Ride { key tide: Tide, distance: Step, ending: Ending }
+
+// What stops the wave from carrying her to `step`.
+fn Bore.obstacle_at(self, step: Step) -> Ending {
+  if @height_at(step) >= least_wave { return :aground }
+  if @flood > 0 and @flood_drag() >= @wind.drag { return :flooded_out }
+  if @wind.drag > 0 { :blown_flat } else { :faded }
+}
+
+// What someone on the bank would see, if a ride ended for the reason that it gives.
+spec fn can_be_seen(ride: Ride, bore: Bore) -> Bool {
+  if ride.distance == home { return ride.ending == :home }
+  is_spent = bore.height_at(ride.distance + 1) < least_wave
+  match ride.ending {
+    :faded => is_spent and bore.flood == 0 and bore.wind is :still | :following
+    :aground => not is_spent and river.bare_sand(bore.time, ride.distance + 1) > 0
+    :blown_flat => is_spent and bore.wind is :headwind | :gale
+    :flooded_out => is_spent and bore.flood > 0
+    :home => false
+  }
+}
+
+pub fn ride_on(tide: Tide) -> Ride {
+  claim result.tide == tide
+  claim can_be_seen(result, bore_of(tide))
+
+  // She goes as far as the wave will carry her, and no further.
+  claim every step in 1..=result.distance { bore_of(tide).carries_her_at(step) }
+  claim result.distance == home or not bore_of(tide).carries_her_at(result.distance + 1)
+
+  // No ride is so short that it would leave no stroke.
+  claim result.distance > 0
+
+  bore = bore_of(tide)
+  for step in 1..=home {
+    if not bore.carries_her_at(step) {
+      return Ride { tide, distance: step - 1, ending: bore.obstacle_at(step) }
+    }
+  }
+
+  Ride { tide, distance: home, ending: :home }
+}
+
+// The harvest tide is ridden by the same rules as any other, wherever the floods have left the
+// sand.
+pub proof fn every_year_has_a_ride_home(year: Year) {
+  claim ride_on(tides.harvest_tide(year)).ending == :home
+}
