@@ -1,0 +1,34 @@
+test "a ride is entered on the beat that it ends" {
+  var diary = Diary(1)
+  diary.play(5_000 + 147 * 80 - 1)
+  expect diary.finished().is_empty()
+  diary.play(1)
+  expect diary.finished().map(ride => ride.distance) == [147]
+}
+
+test "many short frames come to the same as one long one" (frames: List<u16>) {
+  var slow = Diary(1)
+  var fast = copy slow
+  for beats in frames { slow.play(beats) }
+  fast.play(frames.sum(beats => Int(beats)))
+  expect slow.finished() == fast.finished() and slow.now() == fast.now()
+}
+
+test "a flag can be moved until she sets off, and after that it's for the next bore" {
+  var diary = Diary(1)
+  diary.plant_flag(10)
+  diary.play(4_999)
+  diary.plant_flag(20)
+  diary.play(1)
+  diary.plant_flag(30)
+  expect diary.flag_for(0) == 20 and diary.flag_for(1) == 30
+}
+
+test "the year stops on its last evening, with no bore left to flag" {
+  var diary = Diary(each(1, 2, 9999))
+  diary.play(1_000_000_000)
+  diary.skip_ahead()
+  diary.plant_flag(5)
+  expect diary.is_over() and diary.next_tide() is none and diary.flags.size == 0
+  expect calendar.date_text(diary.now()) == "31 December"
+}
