@@ -1,0 +1,33 @@
+// The map is a stack of canvases, so that each is only painted as often as it changes.
+import browser
+import ./drawing/course { map_width }
+import ./drawing/felt { Pen }
+import ./drawing/sheet
+import ./drawing/water
+import ./playback
+import ./rules/tides
+
+live tide_time = tides.time_of(playback.ride.tide)
+
+fn keep_layer<T: Equal + Copy + Owned>(
+  canvas: HTMLCanvasElement,
+  subject: fn() -> T,
+  draw: fn(Pen, T),
+) {
+  await sheet.keep_painted(canvas, subject, (pen, shown, width, _) => {
+    pen.scale(width / map_width, width / map_width)
+    draw(pen, shown)
+  })
+}
+
+pub view RiverMap() {
+  <div class="map-window">
+    <div class="map">
+      <canvas
+        id="water"
+        aria-hidden="true"
+        on.mount={await keep_layer(element, () => @tide_time, water.draw)}
+      ></canvas>
+    </div>
+  </div>
+}

@@ -1,0 +1,42 @@
+// The state of the calendar: where it has got to, and how fast it's going.
+import ./rules/diary { Diary }
+
+// A canter is two tides a second, and a gallop is fourteen.
+pub table Pace | label: Str | beats_a_millisecond: Int {
+  dawdle       | "Dawdle"   | 1
+  stroll       | "Stroll"   | 2
+  trot         | "Trot"     | 12
+  canter       | "Canter"   | 72
+  gallop       | "Gallop"   | 504
+}
+
+// A hidden tab gets no frames, and the calendar shouldn't leap when it comes back.
+const longest_frame = 250
+
+pub var page = Diary(1)
+pub var pace = Pace.stroll
+pub var is_paused = Window.matches_media("(prefers-reduced-motion: reduce)")
+
+pub live now = @page.now()
+pub live ride = @page.current()
+pub live is_year_over = @page.is_over()
+
+task run_calendar {
+  run while not @is_paused and not @is_year_over
+
+  var last_frame = (await Window.next_frame()).to_int_clamped()
+  loop {
+    frame = (await Window.next_frame()).to_int_clamped()
+    @page.play((frame - last_frame).clamp(0, longest_frame) * @pace.beats_a_millisecond)
+    last_frame = frame
+  }
+}
+
+pub fn toggle_pause() { @is_paused = not @is_paused }
+
+pub fn set_pace(chosen: Pace) {
+  @pace = chosen
+  @is_paused = false
+}
+
+pub fn skip_ahead() { @page.skip_ahead() }
