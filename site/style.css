@@ -3,6 +3,9 @@
 @palette { color: #1757b0; gray: warm }
 
 :root {
+  --font-sans: Felt, "Comic Sans MS", cursive;
+  --font-heading: var(--font-sans);
+  --font-size: 1rem;
   --paper: #fdf9ec;
   --ink: #26304a;
   --pencil: #6f6a62;
@@ -13,7 +16,7 @@
   --wonky: 14px 5px 16px 6px / 6px 15px 5px 14px;
 }
 
-body { background: var(--paper); color: var(--ink) }
+body { background: var(--paper); color: var(--ink); text-rendering: geometricPrecision }
 
 main {
   display: grid;

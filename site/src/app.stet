@@ -1,7 +1,10 @@
 import icons { Icon }
+import ./lettering/handwriting
 import ./map { RiverMap }
 import ./playback { Pace }
 import ./rules/calendar { clock_text, date_text }
+
+task learn_to_write { handwriting.install() }
 
 view Page() {
   <main class="light">
