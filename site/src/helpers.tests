@@ -1,4 +1,6 @@
-import test_tabs { BrowserTab, css, open_blank_tab, wait }
+import test_tabs { TestColor, BrowserTab, css, open_blank_tab, wait }
+import ./drawing/course { map_width }
+import ./drawing/point { Point }
 
 pub const frame = 250ms
 
@@ -21,3 +23,23 @@ pub fn play_for(tab: BrowserTab, pace: Str, time: Duration) {
 }
 
 pub fn text_of(tab: BrowserTab, selector: Str) -> Text { tab.texts(css(selector)).join(" | ") }
+
+// Where a point of the map is, in pixels from its corner.
+fn on_screen(tab: BrowserTab, spot: Point) -> Point {
+  zoom = tab.bounding_box(css(".map")).width / map_width
+  Point(spot.x * zoom, spot.y * zoom)
+}
+
+pub fn map_color(tab: BrowserTab, layer: Str, spot: Point) -> TestColor {
+  pixel = on_screen(tab, spot)
+  tab.color_at(css(layer), pixel.x, pixel.y)
+}
+
+pub fn hex(color: TestColor) -> Text { "#{color.r.hex(2)}{color.g.hex(2)}{color.b.hex(2)}" }
+
+// Whether a layer of the map has this very color at a spot, or just beside it.
+pub fn shows(tab: BrowserTab, layer: Str, color: Str, spot: Point) -> Bool {
+  [(0.0, 0.0), (-2.0, 0.0), (2.0, 0.0), (0.0, -2.0), (0.0, 2.0)].any(((right, down)) => {
+    hex(map_color(tab, layer, spot.moved(right, down))) == color
+  })
+}

@@ -2,12 +2,15 @@
 import browser
 import ./drawing/course { map_width }
 import ./drawing/felt { Pen }
+import ./drawing/land
 import ./drawing/sheet
 import ./drawing/water
 import ./playback
+import ./rules/calendar
 import ./rules/tides
 
 live tide_time = tides.time_of(playback.ride.tide)
+live month = calendar.month_at(playback.now)
 
 fn keep_layer<T: Equal + Copy + Owned>(
   canvas: HTMLCanvasElement,
@@ -23,6 +26,11 @@ fn keep_layer<T: Equal + Copy + Owned>(
 pub view RiverMap() {
   <div class="map-window">
     <div class="map">
+      <canvas
+        id="land"
+        aria-hidden="true"
+        on.mount={await keep_layer(element, () => @month, land.draw)}
+      ></canvas>
       <canvas
         id="water"
         aria-hidden="true"

@@ -84,3 +84,64 @@ pub fn within(pen: Pen, outline: Path2D, draw: fn()) {
   draw()
   pen.restore()
 }
+
+// Draws with the origin moved to `spot`. A `facing` of -1 turns the drawing to the left.
+pub fn placed(
+  pen: Pen,
+  spot: Point,
+  size: F64 = 1.0,
+  facing: F64 = 1.0,
+  tilt: F64 = 0.0,
+  draw: fn(),
+) {
+  pen.save()
+  pen.translate(spot.x, spot.y)
+  pen.rotate(tilt)
+  pen.scale(size * facing, size)
+  draw()
+  pen.restore()
+}
+
+// Draws the lines of an SVG path.
+pub fn sketch(pen: Pen, lines: Str, color: Str = ink, width: F64 = 2.0) {
+  stroke(pen, Path2D(lines), color, width)
+}
+
+// Outlines an SVG path and colors it in, a little outside the lines.
+pub fn shape(pen: Pen, lines: Str, color: Str, edge: Str = ink) {
+  path = Path2D(lines)
+  placed(pen, Point(0.9, 0.7), () => fill(pen, path, color))
+  stroke(pen, path, edge, 1.8)
+}
+
+pub fn dot(pen: Pen, center: Point, radius: F64, color: Str) {
+  line(pen, center, center.moved(0.1, 0.0), color, 2.0 * radius)
+}
+
+// Shades a rough oval, by scribbling to and fro without lifting the pen.
+pub fn scribble(pen: Pen, center: Point, half_width: F64, half_height: F64, color: Str, nib: F64) {
+  turns = (2.0 * half_width / nib * 1.25).to_int_clamped(2, 400)
+  seed = center.x.to_int_clamped()
+  corners = List.filled_by(turns + 1, turn => {
+    along = 2.0 * F64(turn) / F64(turns) - 1.0
+    reach = half_height * (1.08 - along.powi(4)).sqrt() * (1.0 + 0.14 * wobble(seed + turn))
+    down = if turn % 2 == 0 { reach } else { -reach }
+    center.moved(along * half_width - down * 0.45, down)
+  })
+
+  for turn in 0..turns { line(pen, corners[turn], corners[turn + 1], color, nib) }
+}
+
+pub fn write(
+  pen: Pen,
+  words: Str,
+  spot: Point,
+  size: F64,
+  color: Str = ink,
+  align: CanvasTextAlign = :center,
+) {
+  pen.font = "700 {size}px Felt, cursive"
+  pen.text_align = align
+  pen.fill_style = color
+  pen.fill_text(words, spot.x, spot.y)
+}

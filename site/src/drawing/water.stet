@@ -6,6 +6,8 @@ import ../rules/floods
 import ../rules/river { Bend, Sandbank, home }
 import ./course
 import ./felt { Pen, curve, faintly, fill, stroke, wobble }
+import ./lane
+import ./point { Point }
 
 const mud = "#a5793f"
 
@@ -26,6 +28,29 @@ pub fn draw(pen: Pen, time: Time) {
   })
 
   stroke(pen, outline, felt.navy, 3.5)
+  draw_kilometre_posts(pen)
+  felt.write(pen, "the sea", Point(66.0, 596.0), 20.0, color: felt.white)
+  felt.placed(pen, lane.slipway, () => {
+    felt.shape(
+      pen,
+      "M-26 -1 L14 -3 L17 8 L-24 10 Z m10 0 l1 10 m9 -11 l1 10 m9 -11 l1 10 M-21 10 v7 M-2 9 v7",
+      "#d8ab72",
+    )
+  })
+}
+
+fn draw_kilometre_posts(pen: Pen) {
+  for step in 20..=home by 20 {
+    felt.line(pen, course.at(F64(step), -0.8), course.at(F64(step), -1.15), felt.navy, 2.5)
+    beyond_bank = -1.0 - 15.0 / course.half_width(F64(step))
+    felt.write(
+      pen,
+      "{step / 10}",
+      course.at(F64(step), beyond_bank).moved(0.0, 4.0),
+      13.0,
+      color: felt.navy,
+    )
+  }
 }
 
 // The river is colored in with long strokes of a broad marker, which are darker where they overlap.
@@ -88,6 +113,6 @@ fn draw_sandbank(pen: Pen, bank: Sandbank, cover: Int) {
       F64(bank.crest) + wobble(grain) * dry_steps * 0.8,
       across_for(bank) + wobble(grain + 50) * breadth * 0.55,
     )
-    felt.line(pen, spot, spot.moved(0.6, 0.3), "#c98a1e", 1.6)
+    felt.dot(pen, spot, 0.9, "#c98a1e")
   }
 }
