@@ -1,5 +1,6 @@
 import test_tabs
 import ./drawing/felt
+import ./drawing/lane
 import ./helpers { map_color, open_paused, play_for, shows, text_of }
 import ./rules/river { Bend }
 
@@ -26,4 +27,19 @@ test "every sandbank is under water in January, and drawn bare in July where the
       expect shows(tab, "#water", felt.sand, crest) == is_bare
     }
   }
+}
+
+test "she rides up the river on her yellow board, and carries it home along the lane" {
+  tab = open_paused()
+  halfway = course.at(100.0)
+  expect not shows(tab, "#action", felt.yellow, halfway)
+
+  // At a stroll she waits for 2.5 seconds, and then rides 2.5 km in each.
+  play_for(tab, "Stroll", 6500ms)
+  expect shows(tab, "#action", felt.yellow, halfway)
+
+  // This is beat 31,000, of a walk that lasts from 25,260 to 35,000.
+  play_for(tab, "Stroll", 7s)
+  expect not shows(tab, "#action", felt.yellow, halfway)
+  expect shows(tab, "#action", felt.yellow, lane.to_door(147.0, 574.0 / 974.0).moved(-14.0, -19.0))
 }

@@ -17,9 +17,13 @@ pub var page = Diary(1)
 pub var pace = Pace.stroll
 pub var is_paused = Window.matches_media("(prefers-reduced-motion: reduce)")
 
+// How long the calendar has really been running.
+pub var seconds = 0.0
+
 pub live now = @page.now()
 pub live ride = @page.current()
 pub live is_year_over = @page.is_over()
+pub live is_blur = @pace is :canter | :gallop and not @is_paused and not @is_year_over
 
 task run_calendar {
   run while not @is_paused and not @is_year_over
@@ -27,7 +31,9 @@ task run_calendar {
   var last_frame = (await Window.next_frame()).to_int_clamped()
   loop {
     frame = (await Window.next_frame()).to_int_clamped()
-    @page.play((frame - last_frame).clamp(0, longest_frame) * @pace.beats_a_millisecond)
+    elapsed = (frame - last_frame).clamp(0, longest_frame)
+    @page.play(elapsed * @pace.beats_a_millisecond)
+    @seconds += F64(elapsed) / 1000.0
     last_frame = frame
   }
 }

@@ -1,0 +1,94 @@
+// Everything on the map that moves.
+import ../rules/outing { Beat, Scene }
+import ../rules/rides { Ride }
+import ../rules/river { home }
+import ../rules/tides
+import ./course { sea_steps }
+import ./cows
+import ./felt { Pen, faintly, placed, wobble }
+import ./lane
+import ./point { Point }
+import ./surfer
+import ./water
+import ./wave
+
+const lawn = Point(1084.0, 366.0)
+
+// `seconds` is real time, for fidgets that shouldn't speed up with the calendar. In a blur the
+// tides go by too fast to follow, so each is shown only at the far end of its ride.
+pub data Frame { ride: Ride, beat: Beat, seconds: F64, is_blur: Bool }
+
+pub fn draw(pen: Pen, frame: Frame) {
+  beat = if frame.is_blur { outing.finish(frame.ride) - 1 } else { frame.beat }
+  scene = outing.scene_at(frame.ride, beat)
+  her = whereabouts(frame.ride, scene)
+
+  cows.draw(pen, if scene.stage == :trudging { her } else { none }, frame.seconds)
+  draw_bore(pen, frame.ride, outing.wave_position(beat), frame.seconds)
+  draw_surfer(pen, frame.ride, scene, her, frame.seconds)
+  if scene.stage == :celebrating { draw_confetti(pen, frame.seconds) }
+}
+
+pub fn whereabouts(ride: Ride, scene: Scene) -> Point {
+  match scene.stage {
+    :cycling => lane.to_slipway(scene.progress)
+    :waiting => lane.slipway
+    :riding => course.at(F64(ride.distance) * scene.progress)
+    :sinking if ride.ending == :aground => {
+      bank = river.sandbank_at(tides.time_of(ride.tide), river.bend_at(ride.distance))
+      on_the_sand = course.at(F64(ride.distance + 1), water.across_for(bank))
+      course.at(F64(ride.distance)).toward(on_the_sand, min(scene.progress * 12.0, 1.0))
+    }
+    :sinking => course.at(F64(ride.distance))
+    :trudging => lane.to_door(F64(ride.distance), scene.progress)
+    :celebrating => course.at(F64(home)).toward(lawn, min(scene.progress * 12.0, 1.0))
+    :resting => lane.door
+  }
+}
+
+fn draw_bore(pen: Pen, ride: Ride, position: F64, seconds: F64) {
+  // It's drawn slower while it's far out, so that it can be seen coming.
+  front = if position < 0.0 { position / 2.5 } else { position }
+  if front <= F64(-sea_steps) { return }
+
+  overrun = front - F64(ride.distance)
+  faintly(pen, 1.0 - overrun / 130.0, () => wave.draw_tide(pen, min(front, F64(ride.distance))))
+  if overrun < 14.0 {
+    faintly(
+      pen,
+      1.0 - overrun / 14.0,
+      () => wave.draw_crest(pen, rides.bore_of(ride.tide), front, seconds),
+    )
+  }
+}
+
+fn draw_surfer(pen: Pen, ride: Ride, scene: Scene, spot: Point, seconds: F64) {
+  sway = (seconds * 8.0).sin()
+  facing = if scene.stage is :cycling | :waiting { -1.0 } else { 1.0 }
+  heading = course.heading_at(F64(ride.distance) * scene.progress)
+  tilt = if scene.stage == :riding { 0.25 * heading + 0.04 * sway } else { 0.0 }
+  placed(pen, spot, size: 1.25, facing: facing, tilt: tilt, () => {
+    match scene.stage {
+      :cycling => surfer.cycling(pen, sway)
+      :waiting => surfer.waiting(pen, sway)
+      :riding => surfer.riding(pen, sway)
+      :sinking if ride.ending == :aground => surfer.stranded(pen, sway)
+      :sinking => surfer.sinking(pen, scene.progress, sway)
+      :trudging => surfer.trudging(pen, sway)
+      :celebrating => surfer.cheering(pen, sway)
+      :resting => felt.write(pen, "z Z z", Point(-8.0, -58.0), 14.0)
+    }
+  })
+}
+
+fn draw_confetti(pen: Pen, seconds: F64) {
+  colors = [felt.red, felt.yellow, felt.purple, felt.green, felt.orange]
+  for i in 0..60 {
+    age = (seconds * 0.6 + wobble(i)).floor_mod(1.0)
+    speck = lawn.moved(
+      130.0 * wobble(i + 100) * age,
+      -40.0 - (330.0 + 110.0 * wobble(i + 200)) * age + 330.0 * age * age,
+    )
+    felt.line(pen, speck, speck.ahead(F64(i) + seconds * 5.0, 6.0), colors[i % colors.size], 4.0)
+  }
+}
