@@ -16,6 +16,7 @@ live month = calendar.month_at(playback.now)
 live frame = Frame {
   ride: playback.ride,
   beat: playback.page.beat(),
+  now: playback.now,
   seconds: playback.seconds,
   is_blur: playback.is_blur,
 }

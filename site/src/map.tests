@@ -1,6 +1,7 @@
-import test_tabs
+import test_tabs { wait }
 import ./drawing/felt
 import ./drawing/lane
+import ./drawing/point { Point }
 import ./helpers { map_color, open_paused, play_for, shows, text_of }
 import ./rules/river { Bend }
 
@@ -42,4 +43,16 @@ test "she rides up the river on her yellow board, and carries it home along the 
   play_for(tab, "Stroll", 7s)
   expect not shows(tab, "#action", felt.yellow, halfway)
   expect shows(tab, "#action", felt.yellow, lane.to_door(147.0, 574.0 / 974.0).moved(-14.0, -19.0))
+}
+
+test "at a gallop the moon stands over the valley, and goes through a quarter each second" {
+  tab = open_paused()
+  tab.click("Gallop")
+  wait(250ms)
+  for lit_sides in [(false, false), (false, true), (true, true), (true, false)] {
+    is_left_lit = shows(tab, "#action", felt.moonlight, Point(578.0, 54.0))
+    is_right_lit = shows(tab, "#action", felt.moonlight, Point(622.0, 54.0))
+    expect (is_left_lit, is_right_lit) == lit_sides
+    wait(1s)
+  }
 }

@@ -1,13 +1,17 @@
 // Everything on the map that moves.
+import ../rules/calendar { Time }
+import ../rules/moon
 import ../rules/outing { Beat, Scene }
-import ../rules/rides { Ride }
+import ../rules/rides { Bore, Ride }
 import ../rules/river { home }
 import ../rules/tides
+import ../rules/weather
 import ./course { sea_steps }
 import ./cows
 import ./felt { Pen, faintly, placed, wobble }
 import ./lane
 import ./point { Point }
+import ./sky
 import ./surfer
 import ./water
 import ./wave
@@ -16,17 +20,47 @@ const lawn = Point(1084.0, 366.0)
 
 // `seconds` is real time, for fidgets that shouldn't speed up with the calendar. In a blur the
 // tides go by too fast to follow, so each is shown only at the far end of its ride.
-pub data Frame { ride: Ride, beat: Beat, seconds: F64, is_blur: Bool }
+pub data Frame { ride: Ride, beat: Beat, now: Time, seconds: F64, is_blur: Bool }
 
 pub fn draw(pen: Pen, frame: Frame) {
   beat = if frame.is_blur { outing.finish(frame.ride) - 1 } else { frame.beat }
   scene = outing.scene_at(frame.ride, beat)
   her = whereabouts(frame.ride, scene)
 
+  bore = rides.bore_of(frame.ride.tide)
   cows.draw(pen, if scene.stage == :trudging { her } else { none }, frame.seconds)
+  if bore.flood > 0 { draw_driftwood(pen, frame.seconds) }
+  draw_sky(pen, frame, bore)
   draw_bore(pen, frame.ride, outing.wave_position(beat), frame.seconds)
   draw_surfer(pen, frame.ride, scene, her, frame.seconds)
   if scene.stage == :celebrating { draw_confetti(pen, frame.seconds) }
+}
+
+// An outing has its bore's weather from start to finish. Days and nights would flash in a blur, so
+// the moon has the sky to itself then.
+fn draw_sky(pen: Pen, frame: Frame, bore: Bore) {
+  if frame.is_blur {
+    sky.draw_moon(pen, Point(course.map_width / 2.0, 54.0), 36.0, moon.phase(frame.now))
+    return
+  }
+
+  sky.draw_day_and_night(pen, frame.now)
+  sky.draw_clouds(pen, weather.sky_at(bore.time), frame.seconds)
+  sky.draw_wind(pen, bore.wind, frame.seconds)
+}
+
+fn draw_driftwood(pen: Pen, seconds: F64) {
+  for i in 0..12 {
+    step = (F64(i) * 22.0 - seconds * 7.0).floor_mod(264.0) - F64(sea_steps)
+    placed(
+      pen,
+      course.at(step, 0.5 * wobble(i)),
+      tilt: course.heading_at(step) + 0.5 * wobble(i + 12),
+      () => {
+        felt.sketch(pen, "M-13 0 H13 M2 0 l7 -6", color: "#5b3a1e", width: 4.5)
+      },
+    )
+  }
 }
 
 pub fn whereabouts(ride: Ride, scene: Scene) -> Point {

@@ -20,6 +20,8 @@ pub const brown = "#8a5a34"
 pub const purple = "#8a63d2"
 pub const pink = "#f7a1b5"
 pub const sand = "#f8d675"
+pub const moonlight = "#fff0a8"
+pub const moon_shadow = "#4b5578"
 
 // A number from -1 to 1 that's always the same for a seed, so that a wobble stays where it is.
 pub fn wobble(seed: Int) -> F64 { F64(dice.scramble(u32.wrap(seed)) % 2001) / 1000.0 - 1.0 }
