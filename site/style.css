@@ -56,3 +56,11 @@ button[aria-pressed="true"], button[aria-pressed="true"]:hover { background: var
 .map-window { grid-area: map; align-self: start; overflow: auto hidden; border: 2.5px solid var(--ink); border-radius: var(--wonky) }
 .map { position: relative; aspect-ratio: 1200 / 620; container-type: inline-size }
 .map > canvas { position: absolute; inset: 0; width: 100%; height: 100% }
+
+.margin { grid-area: margin; display: grid; grid-template: auto minmax(160px, 1fr) / minmax(0, 1fr) auto; gap: 4px 16px }
+#thought { justify-self: start; margin: 0; color: var(--navy); font-weight: 700 }
+#thought.eureka { border-radius: var(--wonky); background: var(--highlighter); box-shadow: 0 0 0 4px var(--highlighter) }
+.key { display: flex; flex-wrap: wrap; align-items: center; gap: 6px 12px; margin: 0; padding: 0; list-style: none; font-size: 0.9rem }
+.key li { margin: 0; padding-left: 4px; border-left: 6px solid; border-radius: 3px; line-height: 1.1 }
+.fringe { grid-column: 1 / -1; position: relative }
+.fringe canvas { position: absolute; inset: 0; width: 100%; height: 100% }

@@ -1,6 +1,7 @@
 import icons { Icon }
 import ./lettering/handwriting
 import ./map { RiverMap }
+import ./margin { Margin }
 import ./playback { Pace }
 import ./rules/calendar { clock_text, date_text }
 
@@ -12,11 +13,12 @@ view Page() {
       <h1>"A Year on the Bore"</h1>
       <p class="today">
         <strong id="date">{date_text(playback.now)}</strong>
-        <span id="clock">"{clock_text(playback.now)}, year {playback.page.year}"</span>
+        <span id="clock">"{clock_text(playback.now)}, year {playback.year}"</span>
       </p>
       <Controls/>
     </header>
     <RiverMap/>
+    <Margin/>
   </main>
 }
 

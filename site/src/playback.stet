@@ -20,6 +20,8 @@ pub var is_paused = Window.matches_media("(prefers-reduced-motion: reduce)")
 // How long the calendar has really been running.
 pub var seconds = 0.0
 
+pub live year = @page.year
+pub live ride_count = @page.finished_count()
 pub live now = @page.now()
 pub live ride = @page.current()
 pub live is_year_over = @page.is_over()

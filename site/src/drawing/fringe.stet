@@ -1,0 +1,109 @@
+// The margin, where each ride hangs as a marker stroke.
+import browser
+import ../rules/calendar { Month, Year, day, new_year }
+import ../rules/insights { Insight }
+import ../rules/moon
+import ../rules/rides { Ending, Ride }
+import ../rules/river { home }
+import ../rules/tides
+import ./felt { Pen, faintly, wobble }
+import ./point { Point, mix }
+import ./sky
+
+const left = 48.0
+const top = 20.0
+const room_for_moons = 38.0
+
+pub table marker(ending: Ending) -> Literal {
+  :faded       => "#2f8be0"
+  :aground     => "#e8a91c"
+  :blown_flat  => "#8a63d2"
+  :flooded_out => "#8a5a34"
+  :home        => "#e23d3d"
+}
+
+// The first strokes are fat, and they squeeze together as the year goes on.
+pub data Fringe { year: Year, ride_count: Int, width: F64, height: F64 }
+
+fn Fringe.slots(self) -> Int { min(@ride_count + 90, tides.count_in(@year)) }
+
+fn Fringe.pitch(self) -> F64 { (@width - left - 10.0) / F64(@slots()) }
+
+fn Fringe.x_at(self, time: Int) -> F64 {
+  since_first = time - tides.time_of(tides.first_of(@year))
+  left + (F64(since_first) / F64(tides.interval) + 0.5) * @pitch()
+}
+
+fn Fringe.y_at(self, distance: Int) -> F64 {
+  mix(top, @height - room_for_moons, F64(distance) / F64(home))
+}
+
+fn Fringe.tip_of(self, ride: Ride) -> Point {
+  Point(@x_at(tides.time_of(ride.tide)), @y_at(ride.distance))
+}
+
+pub fn Fringe.draw(self, pen: Pen, finished: [Ride], insight: Insight) {
+  @draw_guides(pen)
+  for ride in finished { @draw_stroke(pen, ride) }
+  felt.line(pen, Point(0.0, top), Point(@width, top), felt.red, 2.0)
+  if insight.includes(:moon) { @draw_moons(pen) }
+  if insight.includes(:equinox) { @draw_equinoxes(pen) }
+}
+
+fn Fringe.draw_guides(self, pen: Pen) {
+  for month in Month.all {
+    x = max(@x_at(new_year(@year) + month.first_day * day), left)
+    felt.line(pen, Point(x, 6.0), Point(x, top), felt.pencil, 1.2)
+    room = 56.0 * @pitch()
+    title = if room > 85.0 {
+      Text(month.title)
+    } else if room > 36.0 {
+      month.short_title()
+    } else {
+      Text(month.title.first_bytes(1))
+    }
+
+    felt.write(pen, title, Point(x + 5.0, 14.0), 14.0, color: felt.pencil, align: :left)
+  }
+
+  for (distance, label) in [(home / 2, "10 km"), (home, "home")] {
+    y = @y_at(distance)
+    felt.write(pen, label, Point(left - 6.0, y + 4.0), 14.0, color: felt.pencil, align: :right)
+    faintly(pen, 0.4, () => {
+      pen.set_line_dash([3, 6])
+      felt.line(pen, Point(left, y), Point(@width, y), felt.pencil, 1.2)
+    })
+  }
+}
+
+fn Fringe.draw_stroke(self, pen: Pen, ride: Ride) {
+  tip = @tip_of(ride)
+  nib = min(max(@pitch() * 0.8, min(@pitch() + 0.2, 2.0)), tip.y - top)
+
+  // The nib's round ends count toward the stroke's length.
+  root = Point(tip.x + 0.12 * @pitch() * wobble(ride.tide), top + nib / 2.0)
+  felt.line(pen, root, tip.moved(0.0, -nib / 2.0), marker(ride.ending), nib)
+}
+
+// Whether the strokes have got as far as this time.
+fn Fringe.reaches(self, time: Int) -> Bool {
+  left <= @x_at(time) <= left + F64(@ride_count) * @pitch()
+}
+
+fn Fringe.draw_moons(self, pen: Pen) {
+  radius = min(@pitch() * 10.0, 8.0)
+  for fortnights in 1..=25 {
+    time = moon.last_new_or_full(new_year(@year)) + fortnights * moon.fortnight
+    if @reaches(time) {
+      sky.draw_moon(pen, Point(@x_at(time), @y_at(home) + 13.0), radius, moon.phase(time))
+    }
+  }
+}
+
+fn Fringe.draw_equinoxes(self, pen: Pen) {
+  for equinox in [tides.march_equinox, tides.september_equinox] {
+    time = new_year(@year) + equinox
+    if not @reaches(time) { continue }
+    felt.write(pen, "equinox", Point(@x_at(time), @height - 5.0), 14.0, color: felt.red)
+  }
+}
