@@ -64,3 +64,14 @@ button[aria-pressed="true"], button[aria-pressed="true"]:hover { background: var
 .key li { margin: 0; padding-left: 4px; border-left: 6px solid; border-radius: 3px; line-height: 1.1 }
 .fringe { grid-column: 1 / -1; position: relative }
 .fringe canvas { position: absolute; inset: 0; width: 100%; height: 100% }
+
+/* The column is as tall as the map, and the notebook scrolls in whatever room is left. */
+.notes { grid-area: notes; display: flex; flex-direction: column; gap: 10px; contain: size; line-height: 1.3 }
+.notes h2 { margin: 0; font-size: 1rem; font-weight: 700; letter-spacing: 0; white-space: nowrap }
+.notes p { margin: 0 }
+
+.slip { display: grid; gap: 4px; padding: 10px 12px; background: #fff2b3; box-shadow: 1px 2px 5px rgb(80 60 0 / 0.25); rotate: 0.6deg; font-size: 0.95rem }
+.slip label { gap: 2px; color: var(--red); font-size: inherit }
+.slip input { width: 100%; accent-color: var(--red) }
+#verdict { color: var(--navy) }
+.map.aiming { cursor: pointer }

@@ -1,9 +1,11 @@
 import icons { Icon }
+import ./forecast { Forecast }
 import ./lettering/handwriting
 import ./map { RiverMap }
 import ./margin { Margin }
 import ./playback { Pace }
 import ./rules/calendar { clock_text, date_text }
+import ./rules/rides
 
 task learn_to_write { handwriting.install() }
 
@@ -18,6 +20,9 @@ view Page() {
       <Controls/>
     </header>
     <RiverMap/>
+    <aside class="notes">
+      if playback.next_tide is some(tide) { <Forecast bore={rides.bore_of(tide)}/> }
+    </aside>
     <Margin/>
   </main>
 }

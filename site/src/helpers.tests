@@ -43,3 +43,16 @@ pub fn shows(tab: BrowserTab, layer: Str, color: Str, spot: Point) -> Bool {
     hex(map_color(tab, layer, spot.moved(right, down))) == color
   })
 }
+
+pub fn point_at_map(tab: BrowserTab, spot: Point) {
+  pixel = on_screen(tab, spot)
+  tab.point_at(css(".map"), pixel.x, pixel.y)
+  wait(frame)
+}
+
+pub fn click_map(tab: BrowserTab, spot: Point) {
+  point_at_map(tab, spot)
+  tab.pointer_down()
+  tab.pointer_up()
+  wait(frame)
+}

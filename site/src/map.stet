@@ -4,21 +4,42 @@ import ./drawing/action { Frame }
 import ./drawing/course { map_width }
 import ./drawing/felt { Pen }
 import ./drawing/land
+import ./drawing/markers { Markers }
+import ./drawing/point { Point }
 import ./drawing/sheet
 import ./drawing/water
 import ./playback
 import ./rules/calendar
+import ./rules/river { Step }
 import ./rules/tides
+
+var hovered: Step? = none
 
 live tide_time = tides.time_of(playback.ride.tide)
 live month = calendar.month_at(playback.now)
 
+// A blur shows the latest ride that's over, so it never gives away one that can still be flagged.
+live blurred_ride = if playback.is_blur { playback.page.finished().last() } else { none }
+
 live frame = Frame {
-  ride: playback.ride,
+  ride: @blurred_ride else playback.ride,
   beat: playback.page.beat(),
   now: playback.now,
   seconds: playback.seconds,
-  is_blur: playback.is_blur,
+  is_blur: @blurred_ride is not none,
+}
+
+live has_set_off = playback.next_tide != playback.ride.tide
+
+live marked = Markers {
+  ridden: if @has_set_off { playback.page.flag_for(playback.ride.tide) } else { none },
+  waiting: playback.next_flag,
+  hovered: if playback.next_tide is none { none } else { @hovered },
+}
+
+fn step_under(event: PointerEvent) -> Step? {
+  zoom = map_width / event.width
+  course.step_under(Point(event.x * zoom, event.y * zoom))
 }
 
 fn keep_layer<T: Equal + Copy + Owned>(
@@ -34,7 +55,13 @@ fn keep_layer<T: Equal + Copy + Owned>(
 
 pub view RiverMap() {
   <div class="map-window">
-    <div class="map">
+    <div
+      class="map"
+      class.aiming={@marked.hovered is not none}
+      on.pointermove={@hovered = step_under(event)}
+      on.pointerleave={@hovered = none}
+      on.click={if step_under(event) is some(step) { playback.plant_flag(step) }}
+    >
       <canvas
         id="land"
         aria-hidden="true"
@@ -50,6 +77,11 @@ pub view RiverMap() {
         role="img"
         aria-label="A felt-tip river winds 20 km from the sea to the surfer's garden"
         on.mount={await keep_layer(element, () => @frame, action.draw)}
+      ></canvas>
+      <canvas
+        id="markers"
+        aria-hidden="true"
+        on.mount={await keep_layer(element, () => @marked, markers.draw)}
       ></canvas>
     </div>
   </div>

@@ -1,7 +1,6 @@
 import test_tabs { wait }
 import ./drawing/felt
 import ./drawing/lane
-import ./drawing/point { Point }
 import ./helpers { map_color, open_paused, play_for, shows, text_of }
 import ./rules/river { Bend }
 

@@ -1,5 +1,6 @@
 // The state of the calendar: where it has got to, and how fast it's going.
 import ./rules/diary { Diary }
+import ./rules/river { Step }
 
 // A canter is two tides a second, and a gallop is fourteen.
 pub table Pace | label: Str | beats_a_millisecond: Int {
@@ -24,6 +25,8 @@ pub live year = @page.year
 pub live ride_count = @page.finished_count()
 pub live now = @page.now()
 pub live ride = @page.current()
+pub live next_tide = @page.next_tide()
+pub live next_flag = if @next_tide is some(tide) { @page.flag_for(tide) } else { none }
 pub live is_year_over = @page.is_over()
 pub live is_blur = @pace is :canter | :gallop and not @is_paused and not @is_year_over
 
@@ -48,3 +51,5 @@ pub fn set_pace(chosen: Pace) {
 }
 
 pub fn skip_ahead() { @page.skip_ahead() }
+
+pub fn plant_flag(step: Step) { @page.plant_flag(step) }

@@ -5,6 +5,7 @@ import ./point { Point, mix }
 
 pub const map_width = 1200.0
 pub const map_height = 620.0
+pub const garden = Point(1122.0, 350.0)
 
 // The open sea is this many steps below the slipway.
 pub const sea_steps = 24
@@ -58,4 +59,15 @@ fn in_estuary(out: F64, across: F64) -> Point {
 // A line that follows the river from the sea to the far edge of the map.
 pub fn lengthwise(across: F64) -> List<Point> {
   List.filled_by((sea_steps + last_drawn_step) / 2 + 1, i => at(F64(2 * i - sea_steps), across))
+}
+
+// The step of the river that a point is on, or very near. All of her garden counts as home.
+pub fn step_under(spot: Point) -> Step? {
+  var nearest: Step = 0
+  for step in 1..=home {
+    if spot.distance_to(middle[step]) < spot.distance_to(middle[nearest]) { nearest = step }
+  }
+
+  if spot.distance_to(middle[nearest]) <= half_width(F64(nearest)) + 10.0 { return nearest }
+  if spot.distance_to(garden) < 75.0 { home } else { none }
 }

@@ -11,3 +11,7 @@ test "both banks stay on the map all the way to her garden" {
     expect 0.0 < bank.x < map_width and 0.0 < bank.y < map_height
   }
 }
+
+test "pointing at the river finds the step that's drawn there" {
+  for step in 0..=home { expect step_under(at(F64(step))) == step }
+}

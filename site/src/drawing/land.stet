@@ -112,7 +112,7 @@ fn draw_tree(pen: Pen, month: Month) {
 }
 
 fn draw_garden(pen: Pen, month: Month) {
-  faintly(pen, 0.4, () => scribble(pen, Point(1122.0, 350.0), 62.0, 54.0, grass(month), 9.0))
+  faintly(pen, 0.4, () => scribble(pen, course.garden, 62.0, 54.0, grass(month), 9.0))
   buildings.draw_cottage(pen, month == :february)
   for i, color in [
     felt.red,

@@ -1,0 +1,27 @@
+// What the reader adds to the map.
+import ../rules/river { Step, distance_text }
+import ./course
+import ./felt { Pen }
+import ./point { Point }
+
+// `ridden` is the flag for the ride that has begun, and `waiting` is the one for the next bore.
+// `hovered` is where a click would plant one.
+pub data Markers { ridden: Step?, waiting: Step?, hovered: Step? }
+
+pub fn draw(pen: Pen, markers: Markers) {
+  if markers.ridden is some(step) { draw_flag(pen, step, "this ride", felt.ink) }
+  if markers.hovered is some(step) and step != markers.waiting {
+    felt.faintly(pen, 0.7, () => draw_flag(pen, step, distance_text(step), felt.red))
+  }
+
+  if markers.waiting is some(step) { draw_flag(pen, step, "next bore", felt.red) }
+}
+
+fn draw_flag(pen: Pen, step: Step, label: Str, color: Str) {
+  felt.placed(pen, course.at(F64(step)), () => {
+    felt.stroke(pen, felt.blob(Point(0.0, 0.0), 9.0, 3.5), felt.white, 1.8)
+    felt.shape(pen, "M0 -58 q18 -5 36 -1 t38 -1 l-5 12 l5 12 q-20 5 -38 1 t-36 1 Z", color)
+    felt.sketch(pen, "M0 0 V-61", color: felt.brown, width: 3.5)
+    felt.write(pen, label, Point(36.0, -42.0), 13.5, color: felt.white)
+  })
+}

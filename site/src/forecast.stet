@@ -1,0 +1,45 @@
+// What's known about the next bore, and the flag that's been planted for it.
+import ./playback
+import ./rules/calendar { clock_text, date_text }
+import ./rules/guesses
+import ./rules/rides { Bore, least_wave }
+import ./rules/river { Step, distance_text, home }
+
+live settled = guesses.settled(playback.page)
+
+pub view Forecast(bore: Bore) {
+  <section class="slip">
+    <h2>"Next bore: {date_text(bore.time)}, {clock_text(bore.time)}"</h2>
+    <p id="outlook">
+      <strong>"{bore.height} cm tall."</strong>
+      " {bore.wind.label}. "
+      if bore.flood > 0 { "River in flood. " }
+      "It will lose {bore.drag() / 10}.{bore.drag() % 10} cm each km, and she sinks below {least_wave} cm."
+    </p>
+    <label>
+      <span id="flag">
+        if playback.next_flag is some(step) {
+          "Your flag is at {distance_text(step)}."
+        } else {
+          "Where? Click the river, or slide a flag."
+        }
+      </span>
+      <input
+        type="range"
+        aria-label="Flag"
+        aria-valuetext={playback.next_flag.map(step => distance_text(step)) else "not planted"}
+        min="0"
+        max={home}
+        value={Int(playback.next_flag else 0)}
+        on.input={if Step.of(value) is some(step) { playback.plant_flag(step) }}
+      />
+    </label>
+    <Verdict/>
+  </section>
+}
+
+pub view Verdict() {
+  <p id="verdict" role="status">
+    if @settled.last() is some(guess) { "{guess.verdict()} {guesses.score_text(@settled)}" }
+  </p>
+}
