@@ -3,6 +3,7 @@ import ./forecast { Forecast }
 import ./lettering/handwriting
 import ./map { RiverMap }
 import ./margin { Margin }
+import ./notebook { Notebook }
 import ./playback { Pace }
 import ./rules/calendar { clock_text, date_text }
 import ./rules/rides
@@ -22,6 +23,7 @@ view Page() {
     <RiverMap/>
     <aside class="notes">
       if playback.next_tide is some(tide) { <Forecast bore={rides.bore_of(tide)}/> }
+      <Notebook/>
     </aside>
     <Margin/>
   </main>

@@ -8,6 +8,7 @@ import ./drawing/markers { Markers }
 import ./drawing/point { Point }
 import ./drawing/sheet
 import ./drawing/water
+import ./margin
 import ./playback
 import ./rules/calendar
 import ./rules/river { Step }
@@ -35,6 +36,7 @@ live marked = Markers {
   ridden: if @has_set_off { playback.page.flag_for(playback.ride.tide) } else { none },
   waiting: playback.next_flag,
   hovered: if playback.next_tide is none { none } else { @hovered },
+  recalled: margin.picked?.distance,
 }
 
 fn step_under(event: PointerEvent) -> Step? {

@@ -7,6 +7,15 @@ import ./rules/insights
 import ./rules/rides { Ending }
 import ./rules/tides
 
+// The position of the stroke that's being looked at.
+var cursor: Int? = none
+
+pub live picked = if @cursor is some(position) {
+  playback.page.finished().get(position)
+} else {
+  none
+}
+
 live insight = insights.after(tides.first_of(playback.year) + playback.ride_count)
 
 fn fitted_to(width: F64, height: F64) -> Fringe {
@@ -16,11 +25,22 @@ fn fitted_to(width: F64, height: F64) -> Fringe {
 fn keep_painted(canvas: HTMLCanvasElement) {
   await sheet.keep_painted(
     canvas,
-    () => (playback.year, playback.ride_count),
+    () => (playback.year, playback.ride_count, @picked),
     (pen, _, width, height) => {
-      fitted_to(width, height).draw(pen, playback.page.finished(), @insight)
+      fitted = fitted_to(width, height)
+      fitted.draw(pen, playback.page.finished(), @insight)
+      if @picked is some(ride) { fitted.point_out(pen, ride) }
     },
   )
+}
+
+fn pick(event: PointerEvent) {
+  @cursor = fitted_to(event.width, event.height).stroke_at(event.x)
+}
+
+fn move_cursor(strokes: Int) {
+  if playback.ride_count == 0 { return }
+  @cursor = ((@cursor else playback.ride_count) + strokes).clamp(0, playback.ride_count - 1)
 }
 
 pub view Margin() {
@@ -37,7 +57,14 @@ pub view Margin() {
       <canvas
         id="fringe"
         role="img"
-        aria-label="A fringe of {playback.ride_count.with_noun("stroke", "strokes")}"
+        aria-label="A fringe of {playback.ride_count.with_noun("stroke", "strokes")}. The arrow keys look back."
+        tabindex="0"
+        on.pointermove={pick(event)}
+        on.click={pick(event)}
+        on.pointerleave={if not event.touch { @cursor = none }}
+        on.blur={@cursor = none}
+        on.keydown.left={move_cursor(-1)}
+        on.keydown.right={move_cursor(1)}
         on.mount={await keep_painted(element)}
       ></canvas>
     </div>

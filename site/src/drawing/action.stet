@@ -2,6 +2,7 @@
 import ../rules/calendar { Time }
 import ../rules/moon
 import ../rules/outing { Beat, Scene }
+import ../rules/remarks
 import ../rules/rides { Bore, Ride }
 import ../rules/river { home }
 import ../rules/tides
@@ -34,6 +35,29 @@ pub fn draw(pen: Pen, frame: Frame) {
   draw_bore(pen, frame.ride, outing.wave_position(beat), frame.seconds)
   draw_surfer(pen, frame.ride, scene, her, frame.seconds)
   if scene.stage == :celebrating { draw_confetti(pen, frame.seconds) }
+  if scene.stage is :sinking | :celebrating {
+    draw_speech(pen, her, remarks.outcry(frame.ride.ending))
+  }
+
+  if scene.stage == :riding and not frame.is_blur {
+    height = bore.height_at(outing.wave_position(beat).to_int_clamped(0, home))
+    draw_tag(pen, her.moved(0.0, 26.0), "{height} cm")
+  }
+}
+
+fn draw_speech(pen: Pen, speaker: Point, words: Str) {
+  placed(pen, speaker.moved(-14.0, -92.0), tilt: -0.05, () => {
+    bubble = felt.blob(Point(0.0, 0.0), 24.0 + 4.2 * F64(words.size), 23.0)
+    felt.shape(pen, "M-10 18 L4 44 L6 18", felt.white)
+    felt.fill(pen, bubble, felt.white)
+    felt.stroke(pen, bubble, felt.ink, 2.0)
+    felt.write(pen, words, Point(0.0, 6.0), 19.0)
+  })
+}
+
+fn draw_tag(pen: Pen, spot: Point, words: Str) {
+  felt.line(pen, spot.moved(-19.0, 0.0), spot.moved(19.0, 0.0), felt.white, 18.0)
+  felt.write(pen, words, spot.moved(0.0, 5.0), 14.0, color: felt.navy)
 }
 
 // An outing has its bore's weather from start to finish. Days and nights would flash in a blur, so

@@ -42,6 +42,18 @@ fn Fringe.tip_of(self, ride: Ride) -> Point {
   Point(@x_at(tides.time_of(ride.tide)), @y_at(ride.distance))
 }
 
+// The position of the stroke that's at `x`, if one has been drawn there.
+pub fn Fringe.stroke_at(self, x: F64) -> Int? {
+  slot = try ((x - left) / @pitch()).floor().to_int()
+  if 0 <= slot < @ride_count { slot } else { none }
+}
+
+pub fn Fringe.point_out(self, pen: Pen, ride: Ride) {
+  tip = @tip_of(ride)
+  felt.line(pen, Point(tip.x, top), tip, felt.ink, 2.0)
+  felt.dot(pen, tip, 4.0, felt.ink)
+}
+
 pub fn Fringe.draw(self, pen: Pen, finished: [Ride], insight: Insight) {
   @draw_guides(pen)
   for ride in finished { @draw_stroke(pen, ride) }

@@ -5,10 +5,11 @@ import ./felt { Pen }
 import ./point { Point }
 
 // `ridden` is the flag for the ride that has begun, and `waiting` is the one for the next bore.
-// `hovered` is where a click would plant one.
-pub data Markers { ridden: Step?, waiting: Step?, hovered: Step? }
+// `hovered` is where a click would plant one, and `recalled` is the end of an earlier ride.
+pub data Markers { ridden: Step?, waiting: Step?, hovered: Step?, recalled: Step? }
 
 pub fn draw(pen: Pen, markers: Markers) {
+  if markers.recalled is some(step) { draw_trace(pen, step) }
   if markers.ridden is some(step) { draw_flag(pen, step, "this ride", felt.ink) }
   if markers.hovered is some(step) and step != markers.waiting {
     felt.faintly(pen, 0.7, () => draw_flag(pen, step, distance_text(step), felt.red))
@@ -24,4 +25,14 @@ fn draw_flag(pen: Pen, step: Step, label: Str, color: Str) {
     felt.sketch(pen, "M0 0 V-61", color: felt.brown, width: 3.5)
     felt.write(pen, label, Point(36.0, -42.0), 13.5, color: felt.white)
   })
+}
+
+fn draw_trace(pen: Pen, distance: Step) {
+  wake = List.filled_by(distance + 1, step => course.at(F64(step)))
+  felt.stroke(pen, felt.curve(wake), felt.white, 6.0)
+  felt.placed(
+    pen,
+    wake[distance],
+    () => felt.sketch(pen, "M-8 -8 l16 16 M8 -8 l-16 16", width: 4.5),
+  )
 }

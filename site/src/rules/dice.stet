@@ -1,7 +1,7 @@
 // Chance with no memory. The same question always gets the same answer, so it can't matter in what
 // order the tides are looked at, or how many are skipped.
 
-pub type Topic = wind | sky | flood_day | flood_peak | crest | top | side | remark
+pub type Topic = wind | sky | flood_day | flood_peak | crest | top | side
 
 // Gives a number from `low` to `high`, inclusive.
 pub fn roll(topic: Topic, turn: Int, low: i32, high: i32) -> Int {

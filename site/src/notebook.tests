@@ -1,0 +1,48 @@
+import test_tabs { css, wait }
+import ./drawing/course
+import ./drawing/felt
+import ./helpers { frame, open_paused, play_for, shows, text_of }
+
+with test_tabs
+
+test "a ride is written up when it ends, with the newest on top" {
+  tab = open_paused()
+  play_for(tab, "Trot", 1250ms)
+  expect tab.count(css("article")) == 0
+  play_for(tab, "Trot", 250ms)
+  expect text_of(tab, "article > *")
+    == "1 January, 09:40 14.7 km | faded at The Teapot | Ice in my eyebrows."
+  play_for(tab, "Canter", 500ms)
+  expect text_of(tab, "article h3") == "1 January, 22:05 15.3 km | 1 January, 09:40 14.7 km"
+}
+
+test "pointing at a stroke opens its entry and traces the ride on the river" {
+  tab = open_paused()
+  play_for(tab, "Gallop", 1s)
+  pitch = (tab.bounding_box(css("#fringe")).width - 58.0) / 104.0
+  tab.point_at(css("#fringe"), 48.0 + 2.5 * pitch, 40.0)
+  wait(frame)
+  expect text_of(tab, "article h3") == "2 January, 10:30 15.6 km"
+  expect shows(tab, "#markers", felt.white, course.at(150.0))
+  expect not shows(tab, "#markers", felt.white, course.at(160.0))
+
+  // There's no peeking at a ride that's still to come.
+  tab.point_at(css("#fringe"), 48.0 + 14.5 * pitch, 40.0)
+  expect text_of(tab, ".notebook h2") == "My notebook" and tab.count(css("article")) == 6
+}
+
+test "the arrow keys walk along the fringe, and stop at its ends" {
+  tab = open_paused()
+  tab.press_in(css("#fringe"), "left")
+  expect text_of(tab, ".notebook h2") == "My notebook"
+  play_for(tab, "Canter", 1s)
+  for (key, distance) in [
+    ("left", "15.3"), ("left", "14.7"), ("left", "14.7"), ("right", "15.3"), ("right", "15.3"),
+  ] {
+    tab.press_in(css("#fringe"), key)
+    expect text_of(tab, "article strong") == "{distance} km"
+  }
+
+  tab.press("tab")
+  expect text_of(tab, ".notebook h2") == "My notebook"
+}
