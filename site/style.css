@@ -56,6 +56,8 @@ button[aria-pressed="true"], button[aria-pressed="true"]:hover { background: var
 .map-window { grid-area: map; align-self: start; overflow: auto hidden; border: 2.5px solid var(--ink); border-radius: var(--wonky) }
 .map { position: relative; aspect-ratio: 1200 / 620; container-type: inline-size }
 .map > canvas { position: absolute; inset: 0; width: 100%; height: 100% }
+#action, #markers { pointer-events: none }
+.aiming { cursor: pointer }
 
 .margin { grid-area: margin; display: grid; grid-template: auto minmax(160px, 1fr) / minmax(0, 1fr) auto; gap: 4px 16px }
 #thought { justify-self: start; margin: 0; color: var(--navy); font-weight: 700 }
@@ -74,10 +76,18 @@ button[aria-pressed="true"], button[aria-pressed="true"]:hover { background: var
 .slip label { gap: 2px; color: var(--red); font-size: inherit }
 .slip input { width: 100%; accent-color: var(--red) }
 #verdict { color: var(--navy) }
-.map.aiming { cursor: pointer }
 
 .notebook { flex: 1; display: grid; align-content: start; gap: 9px; min-height: 0; padding-bottom: 20px; overflow-y: auto; scrollbar-width: thin; mask: linear-gradient(to top, transparent, black 24px) }
 .notebook article { padding-left: 8px; border-left: 5px solid; border-radius: 4px }
 .notebook h3 { display: flex; justify-content: space-between; margin: 0; padding-right: 4px; font-size: 0.9rem; font-weight: 400; letter-spacing: 0 }
 .ending { color: var(--pencil); font-size: 0.9rem }
 .remark { color: var(--navy); font-size: 1.05rem; rotate: -0.7deg }
+
+.bend { position: absolute; translate: -50% -50% }
+.bend button { gap: 0.15em; height: auto; min-height: 0; padding: 0.1em 0.35em; border-color: transparent; background: rgb(253 249 236 / 0.75); color: var(--navy); font-size: max(1.3cqw, 12px); font-weight: 700; line-height: 1.2; white-space: nowrap }
+.bend button:hover:enabled, .bend button[aria-expanded="true"] { border-color: var(--navy); background: var(--highlighter) }
+.bend svg { width: 0.9em; height: 0.9em; stroke-width: 3 }
+.peek { --popover-width: 268px }
+.peek > * { padding: 8px 12px; border: 2px solid var(--ink); border-radius: var(--wonky); background: #fffefa; color: var(--ink) }
+.peek canvas { display: block; width: 240px; height: 120px }
+.peek p { margin: 6px 0 0; font-size: 0.95rem; line-height: 1.25 }

@@ -21,7 +21,7 @@ pub view Forecast(bore: Bore) {
         if playback.next_flag is some(step) {
           "Your flag is at {distance_text(step)}."
         } else {
-          "Where? Click the river, or slide a flag."
+          "Where will she sink? Click the river to plant a flag, or slide one."
         }
       </span>
       <input
@@ -40,6 +40,10 @@ pub view Forecast(bore: Bore) {
 
 pub view Verdict() {
   <p id="verdict" role="status">
-    if @settled.last() is some(guess) { "{guess.verdict()} {guesses.score_text(@settled)}" }
+    if @settled.last() is some(guess) {
+      "{guess.verdict()} {guesses.score_text(@settled)}"
+    } else {
+      "Click a bend's name to peek at its depth."
+    }
   </p>
 }

@@ -6,7 +6,7 @@ import ./helpers { click_map, open_paused, play_for, shows, text_of }
 
 with test_tabs
 
-const no_flag = "Where? Click the river, or slide a flag."
+const no_flag = "Where will she sink? Click the river to plant a flag, or slide one."
 
 fn has_flagpole(tab: BrowserTab, step: F64) -> Bool {
   shows(tab, "#markers", felt.brown, course.at(step).moved(0.0, -15.0))
@@ -41,7 +41,7 @@ test "a flag that's planted in the middle of a ride waits for the next, and each
   expect text_of(tab, "#flag") == no_flag and tab.value("Flag") == "0"
   click_map(tab, course.at(150.0))
   expect has_flagpole(tab, 120.0) and has_flagpole(tab, 150.0)
-  expect text_of(tab, "#verdict") == ""
+  expect text_of(tab, "#verdict") == "Click a bend's name to peek at its depth."
 
   tab.click("Next tide")
   expect text_of(tab, "#verdict")

@@ -1,5 +1,6 @@
 // The map is a stack of canvases, so that each is only painted as often as it changes.
 import browser
+import ./bends { BendName }
 import ./drawing/action { Frame }
 import ./drawing/course { map_width }
 import ./drawing/felt { Pen }
@@ -11,12 +12,10 @@ import ./drawing/water
 import ./margin
 import ./playback
 import ./rules/calendar
-import ./rules/river { Step }
-import ./rules/tides
+import ./rules/river { Bend, Step }
 
 var hovered: Step? = none
 
-live tide_time = tides.time_of(playback.ride.tide)
 live month = calendar.month_at(playback.now)
 
 // A blur shows the latest ride that's over, so it never gives away one that can still be flagged.
@@ -57,13 +56,7 @@ fn keep_layer<T: Equal + Copy + Owned>(
 
 pub view RiverMap() {
   <div class="map-window">
-    <div
-      class="map"
-      class.aiming={@marked.hovered is not none}
-      on.pointermove={@hovered = step_under(event)}
-      on.pointerleave={@hovered = none}
-      on.click={if step_under(event) is some(step) { playback.plant_flag(step) }}
-    >
+    <div class="map">
       <canvas
         id="land"
         aria-hidden="true"
@@ -71,9 +64,14 @@ pub view RiverMap() {
       ></canvas>
       <canvas
         id="water"
+        class.aiming={@marked.hovered is not none}
+        on.pointermove={@hovered = step_under(event)}
+        on.pointerleave={@hovered = none}
+        on.click={if step_under(event) is some(step) { playback.plant_flag(step) }}
         aria-hidden="true"
-        on.mount={await keep_layer(element, () => @tide_time, water.draw)}
+        on.mount={await keep_layer(element, () => playback.tide_time, water.draw)}
       ></canvas>
+      for bend in Bend.all { <BendName bend={bend}/> }
       <canvas
         id="action"
         role="img"

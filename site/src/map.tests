@@ -2,7 +2,7 @@ import test_tabs { wait }
 import ./drawing/felt
 import ./drawing/lane
 import ./helpers { map_color, open_paused, play_for, shows, text_of }
-import ./rules/river { Bend }
+import ./rules/tides
 
 with test_tabs
 

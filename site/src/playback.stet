@@ -1,6 +1,7 @@
 // The state of the calendar: where it has got to, and how fast it's going.
 import ./rules/diary { Diary }
 import ./rules/river { Step }
+import ./rules/tides
 
 // A canter is two tides a second, and a gallop is fourteen.
 pub table Pace | label: Str | beats_a_millisecond: Int {
@@ -25,6 +26,7 @@ pub live year = @page.year
 pub live ride_count = @page.finished_count()
 pub live now = @page.now()
 pub live ride = @page.current()
+pub live tide_time = tides.time_of(@ride.tide)
 pub live next_tide = @page.next_tide()
 pub live next_flag = if @next_tide is some(tide) { @page.flag_for(tide) } else { none }
 pub live is_year_over = @page.is_over()

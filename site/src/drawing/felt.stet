@@ -11,6 +11,7 @@ pub const ink = "#26304a"
 pub const pencil = "#6f6a62"
 pub const white = "#fffefa"
 pub const blue = "#3d9be9"
+pub const pale_blue = "#8fd0fa"
 pub const navy = "#1757b0"
 pub const red = "#e23d3d"
 pub const orange = "#f08a24"
@@ -20,6 +21,8 @@ pub const brown = "#8a5a34"
 pub const purple = "#8a63d2"
 pub const pink = "#f7a1b5"
 pub const sand = "#f8d675"
+pub const ochre = "#c98a1e"
+pub const mud = "#c48d48"
 pub const moonlight = "#fff0a8"
 pub const moon_shadow = "#4b5578"
 

@@ -142,8 +142,8 @@ fn draw_garden(pen: Pen, month: Month) {
   sketch(pen, "M1036 407 h84 M1147 407 h41", color: felt.brown)
   placed(
     pen,
-    Point(1072.0, 438.0),
+    Point(1082.0, 436.0),
     tilt: -0.05,
-    () => felt.write(pen, "my garden", Point(0.0, 0.0), 18.0, color: felt.red),
+    () => felt.write(pen, "my garden", Point(0.0, 0.0), 16.0, color: felt.red),
   )
 }

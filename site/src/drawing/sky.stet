@@ -32,8 +32,8 @@ fn on_arc(progress: F64) -> Point {
 pub fn draw_day_and_night(pen: Pen, time: Time) {
   faintly(pen, darkness(time), () => {
     dusk = pen.create_linear_gradient(0, 0, 0, 190)
-    dusk.add_color_stop(0, "rgb(30 36 100 / 0.85)")
-    dusk.add_color_stop(1, "rgb(50 60 150 / 0.2)")
+    dusk.add_color_stop(0, "rgb(20 28 100 / 0.88)")
+    dusk.add_color_stop(1, "rgb(60 90 255 / 0.2)")
     pen.fill_style = dusk
     pen.fill_rect(0, 0, map_width, map_height + 2.0)
     for i in 0..34 {

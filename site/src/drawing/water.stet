@@ -9,8 +9,6 @@ import ./felt { Pen, curve, faintly, fill, stroke, wobble }
 import ./lane
 import ./point { Point }
 
-const mud = "#a5793f"
-
 pub fn draw(pen: Pen, time: Time) {
   flood = floods.rise_at(time)
   if flood > 0 { draw_flooded_fields(pen, flood) }
@@ -18,7 +16,7 @@ pub fn draw(pen: Pen, time: Time) {
   outline = curve(course.lengthwise(-1.0) + course.lengthwise(1.0).reversed(), shake: 1.3)
   color_in(pen, outline)
   if flood > 0 {
-    faintly(pen, 0.35 + F64(flood) / 350.0, () => fill(pen, outline, mud))
+    faintly(pen, 0.62 + F64(flood) / 600.0, () => fill(pen, outline, felt.mud))
   }
 
   felt.within(pen, outline, () => {
@@ -55,7 +53,7 @@ fn draw_kilometre_posts(pen: Pen) {
 
 // The river is colored in with long strokes of a broad marker, which are darker where they overlap.
 fn color_in(pen: Pen, outline: Path2D) {
-  fill(pen, outline, "#8fd0fa")
+  fill(pen, outline, felt.pale_blue)
   faintly(pen, 0.4, () => {
     for lane in 0..6 {
       points = course.lengthwise(F64(lane) * 0.34 - 0.85)
@@ -76,7 +74,7 @@ fn color_in(pen: Pen, outline: Path2D) {
 
 fn draw_flooded_fields(pen: Pen, flood: Int) {
   spill = curve(course.lengthwise(0.0), shake: 5.0)
-  faintly(pen, 0.3, () => stroke(pen, spill, mud, 76.0 + F64(flood) * 0.4))
+  faintly(pen, 0.3, () => stroke(pen, spill, felt.mud, 76.0 + F64(flood) * 0.4))
 }
 
 // Where a sandbank lies between the river's banks.
@@ -107,12 +105,12 @@ fn draw_sandbank(pen: Pen, bank: Sandbank, cover: Int) {
   breadth = 0.25 + dry_steps / 11.0
   dry = contour(bank, dry_steps + 0.6, breadth)
   fill(pen, dry, felt.sand)
-  stroke(pen, dry, "#c98a1e", 2.2)
+  stroke(pen, dry, felt.ochre, 2.2)
   for grain in 0..2 - cover {
     spot = course.at(
       F64(bank.crest) + wobble(grain) * dry_steps * 0.8,
       across_for(bank) + wobble(grain + 50) * breadth * 0.55,
     )
-    felt.dot(pen, spot, 0.9, "#c98a1e")
+    felt.dot(pen, spot, 0.9, felt.ochre)
   }
 }

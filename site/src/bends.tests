@@ -1,0 +1,36 @@
+import test_tabs { css }
+import ./drawing/felt
+import ./helpers { hex, open_paused, play_for, text_of }
+
+with test_tabs
+
+test "any bend can be peeked at, and peeking plants no flag" {
+  tab = open_paused()
+
+  // In January the river is 60 cm above its summer level.
+  depths = ["4.00", "3.50", "3.70", "2.80", "2.40", "2.90", "2.00", "1.70"]
+  for i, bend in Bend.all {
+    tab.click(bend.title)
+    expect text_of(tab, "#depth").starts_with("{bend.title} is {depths[i]} m deep")
+    tab.click(css("#section"))
+    tab.press("escape")
+  }
+
+  expect text_of(tab, "#depth") == "" and tab.value("Flag") == "0"
+}
+
+test "a peek shows the sand covered in winter, and bare in a new place in summer" {
+  set_time_limit(120s)
+  tab = open_paused()
+  tab.click("Gull Elbow")
+  expect text_of(tab, "#depth")
+    .ends_with("The sandbank at 3.4 km is 53 cm under, so it won't stop her.")
+  expect hex(tab.color_at(css("#section"), 158.0, 50.0)) == felt.pale_blue
+
+  play_for(tab, "Gallop", 26s)
+  tab.click("Gull Elbow")
+  expect text_of(tab, "#depth")
+    == "Gull Elbow is 2.90 m deep at low water. "
+      + "The sandbank at 3.2 km stands 9 cm bare. She needs a wave of 29 cm to cross it."
+  expect hex(tab.color_at(css("#section"), 158.0, 35.0)) == felt.sand
+}
