@@ -1,5 +1,5 @@
 import icons { Icon }
-import ./forecast { Forecast }
+import ./forecast { Forecast, YearEnd }
 import ./lettering/handwriting
 import ./map { RiverMap }
 import ./margin { Margin }
@@ -21,8 +21,15 @@ view Page() {
       <Controls/>
     </header>
     <RiverMap/>
+    if playback.is_lingering {
+      <p class="whisper" role="status">"Slowing down. You'll want to see this one."</p>
+    }
     <aside class="notes">
-      if playback.next_tide is some(tide) { <Forecast bore={rides.bore_of(tide)}/> }
+      if playback.next_tide is some(tide) {
+        <Forecast bore={rides.bore_of(tide)}/>
+      } else {
+        <YearEnd/>
+      }
       <Notebook/>
     </aside>
     <Margin/>

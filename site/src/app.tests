@@ -29,3 +29,39 @@ test "Next tide goes to fifty minutes before the next bore" {
   tab.click("Next tide")
   expect text_of(tab, "#clock") == "21:15, year 1"
 }
+
+const whisper = "Slowing down. You'll want to see this one."
+
+test "a gallop slows for the first ride home, stops at New Year, and goes on when the page is turned" {
+  set_time_limit(300s)
+  tab = open_paused()
+  tab.type("Flag", "147")
+  tab.click("Gallop")
+  wait(18s)
+  expect tab.is_visible(whisper) and text_of(tab, "#date") == "3 March"
+  expect text_of(tab, "article:first-of-type .ending") == "all the way home"
+
+  wait(45s)
+  expect not tab.is_visible(whisper) and tab.is_disabled("Next tide")
+  expect text_of(tab, "#date") == "31 December"
+  year = List.filled_by(705, tide => rides.ride_on(tide))
+  kilometres = year.sum(ride => ride.distance) / 10
+  homecomings = year.count(ride => ride.distance == 200)
+  expect text_of(tab, "#totals")
+    == "She caught 705 bores, surfed {kilometres.with_commas()} km, and got home {homecomings} times."
+  expect text_of(tab, "#verdict").contains("1 of 1 flag")
+
+  tab.click("Pause")
+  tab.click("Turn the page")
+  expect text_of(tab, "#date, #clock") == "1 January | 05:19, year 2"
+  expect text_of(tab, "article") == "" and not text_of(tab, "#verdict").contains("1 of 1 flag")
+}
+
+test "choosing a pace overrules the slowing down" {
+  set_time_limit(120s)
+  tab = open_paused()
+  play_for(tab, "Gallop", 9s)
+  expect tab.is_visible(whisper)
+  play_for(tab, "Gallop", 1s)
+  expect not tab.is_visible(whisper) and text_of(tab, "#date") == "10 March"
+}

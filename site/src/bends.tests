@@ -1,6 +1,6 @@
 import test_tabs { css }
 import ./drawing/felt
-import ./helpers { hex, open_paused, play_for, text_of }
+import ./helpers { hex, hurry_to_july, open_paused, text_of }
 
 with test_tabs
 
@@ -27,7 +27,7 @@ test "a peek shows the sand covered in winter, and bare in a new place in summer
     .ends_with("The sandbank at 3.4 km is 53 cm under, so it won't stop her.")
   expect hex(tab.color_at(css("#section"), 158.0, 50.0)) == felt.pale_blue
 
-  play_for(tab, "Gallop", 26s)
+  hurry_to_july(tab)
   tab.click("Gull Elbow")
   expect text_of(tab, "#depth")
     == "Gull Elbow is 2.90 m deep at low water. "

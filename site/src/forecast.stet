@@ -38,7 +38,28 @@ pub view Forecast(bore: Bore) {
   </section>
 }
 
-pub view Verdict() {
+pub view YearEnd() {
+  <section class="slip">
+    if playback.is_year_over {
+      finished = playback.page.finished()
+      surfed = finished.sum(ride => ride.distance)
+      homecomings = finished.count(ride => ride.ending == :home)
+      <h2>"That was year {playback.year}"</h2>
+      <p id="totals">
+        "She caught {finished.size} bores, surfed {(surfed / 10).with_commas()} km, and got home "
+        "{homecomings.with_noun("time", "times")}."
+      </p>
+      if playback.year < calendar.last_year {
+        <button on.click={playback.turn_page()}>"Turn the page"</button>
+      }
+    } else {
+      <h2>"That's the year's last bore"</h2>
+    }
+    <Verdict/>
+  </section>
+}
+
+view Verdict() {
   <p id="verdict" role="status">
     if @settled.last() is some(guess) {
       "{guess.verdict()} {guesses.score_text(@settled)}"

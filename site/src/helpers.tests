@@ -56,3 +56,11 @@ pub fn click_map(tab: BrowserTab, spot: Point) {
   tab.pointer_up()
   wait(frame)
 }
+
+// Leaves her waiting for tide 364, on 8 July. The gallop is broken by the ride home on tide 118.
+pub fn hurry_to_july(tab: BrowserTab) {
+  play_for(tab, "Gallop", 8500ms)
+  tab.click("Next tide")
+  play_for(tab, "Gallop", 17_500ms)
+  expect text_of(tab, "#date") == "8 July"
+}

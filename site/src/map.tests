@@ -1,7 +1,7 @@
 import test_tabs { wait }
 import ./drawing/felt
 import ./drawing/lane
-import ./helpers { map_color, open_paused, play_for, shows, text_of }
+import ./helpers { hurry_to_july, map_color, open_paused, play_for, shows, text_of }
 import ./rules/tides
 
 with test_tabs
@@ -20,7 +20,7 @@ test "every sandbank is under water in January, and drawn bare in July where the
   set_time_limit(120s)
   tab = open_paused()
   for (tide, is_bare) in [(0, false), (364, true)] {
-    play_for(tab, "Gallop", 1s * (tide / 14))
+    if is_bare { hurry_to_july(tab) }
     for bend in Bend.all {
       bank = river.sandbank_at(tides.time_of(tide), bend)
       crest = course.at(F64(bank.crest), water.across_for(bank))

@@ -1,4 +1,5 @@
 // The state of the calendar: where it has got to, and how fast it's going.
+import ./rules/calendar { Year }
 import ./rules/diary { Diary }
 import ./rules/river { Step }
 import ./rules/tides
@@ -15,9 +16,16 @@ pub table Pace | label: Str | beats_a_millisecond: Int {
 // A hidden tab gets no frames, and the calendar shouldn't leap when it comes back.
 const longest_frame = 250
 
+// The beat at which she has been cheered for long enough.
+const end_of_applause = 31_000
+
 pub var page = Diary(1)
 pub var pace = Pace.stroll
 pub var is_paused = Window.matches_media("(prefers-reduced-motion: reduce)")
+
+// A hurried calendar drops to a stroll for the year's first ride home, which it would be a shame to
+// miss.
+pub var is_lingering = false
 
 // How long the calendar has really been running.
 pub var seconds = 0.0
@@ -30,7 +38,8 @@ pub live tide_time = tides.time_of(@ride.tide)
 pub live next_tide = @page.next_tide()
 pub live next_flag = if @next_tide is some(tide) { @page.flag_for(tide) } else { none }
 pub live is_year_over = @page.is_over()
-pub live is_blur = @pace is :canter | :gallop and not @is_paused and not @is_year_over
+live true_pace = if @is_lingering { Pace.stroll } else { @pace }
+pub live is_blur = @true_pace is :canter | :gallop and not @is_paused and not @is_year_over
 
 task run_calendar {
   run while not @is_paused and not @is_year_over
@@ -39,10 +48,22 @@ task run_calendar {
   loop {
     frame = (await Window.next_frame()).to_int_clamped()
     elapsed = (frame - last_frame).clamp(0, longest_frame)
-    @page.play(elapsed * @pace.beats_a_millisecond)
+    play(elapsed * @true_pace.beats_a_millisecond)
     @seconds += F64(elapsed) / 1000.0
     last_frame = frame
   }
+}
+
+fn play(beats: Size) {
+  is_hurried = @pace is :trot | :canter | :gallop
+  if is_hurried and @page.beats_to_homecoming() is some(to_go) and to_go <= beats {
+    @page.play(to_go)
+    @is_lingering = true
+    return
+  }
+
+  @page.play(beats)
+  if @page.beat() >= end_of_applause { @is_lingering = false }
 }
 
 pub fn toggle_pause() { @is_paused = not @is_paused }
@@ -50,8 +71,16 @@ pub fn toggle_pause() { @is_paused = not @is_paused }
 pub fn set_pace(chosen: Pace) {
   @pace = chosen
   @is_paused = false
+  @is_lingering = false
 }
 
-pub fn skip_ahead() { @page.skip_ahead() }
+pub fn skip_ahead() {
+  @page.skip_ahead()
+  @is_lingering = false
+}
+
+pub fn turn_page() {
+  if @is_year_over and Year.of(@year + 1) is some(next) { @page = Diary(next) }
+}
 
 pub fn plant_flag(step: Step) { @page.plant_flag(step) }

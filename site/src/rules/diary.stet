@@ -79,6 +79,13 @@ pub fn Diary.skip_ahead(edit self) {
   @play(outing.length - (@beat() - outing.arrival).floor_mod(outing.length))
 }
 
+// How long it is until she sets off on the year's first ride home, unless she already has.
+pub fn Diary.beats_to_homecoming(self) -> Size? {
+  first = try @plan.find_where(ride => ride.ending == :home)
+  beats = first * outing.length + outing.launch - @played
+  if beats > 0 { beats } else { none }
+}
+
 pub fn Diary.flag_for(self, tide: Tide) -> Step? { @flags.get(tide) }
 
 // Plants the flag for the next bore, or moves it.
