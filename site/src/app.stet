@@ -1,17 +1,18 @@
-import icons { Icon }
+import widgets/tooltips { Tooltips }
+import ./controls { Controls }
 import ./forecast { Forecast, YearEnd }
 import ./lettering/handwriting
 import ./map { RiverMap }
 import ./margin { Margin }
 import ./notebook { Notebook }
-import ./playback { Pace }
+import ./playback
 import ./rules/calendar { clock_text, date_text }
 import ./rules/rides
 
 task learn_to_write { handwriting.install() }
 
 view Page() {
-  <main class="light">
+  <main class="light" on.keydown={controls.hear(event)}>
     <header>
       <h1>"A Year on the Bore"</h1>
       <p class="today">
@@ -33,24 +34,6 @@ view Page() {
       <Notebook/>
     </aside>
     <Margin/>
+    <Tooltips/>
   </main>
-}
-
-view Controls() {
-  <div class="controls">
-    <button
-      aria-label={if playback.is_paused { "Play" } else { "Pause" }}
-      on.click={playback.toggle_pause()}
-    >
-      <Icon name={if playback.is_paused { icons.play } else { icons.pause }}/>
-    </button>
-    <div class="paces" role="group" aria-label="The calendar's pace">
-      for pace in Pace.all {
-        <button aria-pressed={pace == playback.pace} on.click={playback.set_pace(pace)}>
-          {pace.label}
-        </button>
-      }
-    </div>
-    <button disabled={playback.is_year_over} on.click={playback.skip_ahead()}>"Next tide"</button>
-  </div>
 }

@@ -30,6 +30,20 @@ test "Next tide goes to fifty minutes before the next bore" {
   expect text_of(tab, "#clock") == "21:15, year 1"
 }
 
+test "the keys work the calendar too, and the slow paces take as long as they say" {
+  set_time_limit(120s)
+  (key, quarter_of_a_tide) = each(("1", 9s), ("2", 4500ms), ("3", 750ms))
+  tab = open_paused()
+  tab.press("n")
+  tab.press(key)
+  wait(quarter_of_a_tide)
+  tab.press("p")
+  wait(1s)
+
+  // She set off at 22:05, and has ridden 5 km at 12 km an hour.
+  expect text_of(tab, "#clock") == "22:30, year 1"
+}
+
 const whisper = "Slowing down. You'll want to see this one."
 
 test "a gallop slows for the first ride home, stops at New Year, and goes on when the page is turned" {

@@ -4,13 +4,12 @@ import ./rules/diary { Diary }
 import ./rules/river { Step }
 import ./rules/tides
 
-// A canter is two tides a second, and a gallop is fourteen.
-pub table Pace | label: Str | beats_a_millisecond: Int {
-  dawdle       | "Dawdle"   | 1
-  stroll       | "Stroll"   | 2
-  trot         | "Trot"     | 12
-  canter       | "Canter"   | 72
-  gallop       | "Gallop"   | 504
+pub table Pace | label: Str | beats_a_millisecond: Int | meaning: Str {
+  dawdle | "Dawdle" | 1 | "A tide in 36 seconds"
+  stroll | "Stroll" | 2 | "A tide in 18 seconds"
+  trot | "Trot" | 12 | "A tide in 3 seconds"
+  canter | "Canter" | 72 | "About a day a second"
+  gallop | "Gallop" | 504 | "About a week a second"
 }
 
 // A hidden tab gets no frames, and the calendar shouldn't leap when it comes back.
