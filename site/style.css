@@ -93,3 +93,19 @@ button[aria-pressed="true"], button[aria-pressed="true"]:hover { background: var
 .peek p { margin: 6px 0 0; font-size: 0.95rem; line-height: 1.25 }
 
 .whisper { grid-area: map; place-self: end center; z-index: 1; margin: 0 0 12px; padding: 4px 14px; border: 2px solid var(--ink); border-radius: var(--wonky); background: var(--highlighter); font-weight: 700; rotate: -1deg }
+
+@media (width < 1000px) {
+  main { grid-template: "header" "map" "margin" "notes" / minmax(0, 1fr); padding: 10px 10px 20px }
+  .notes { contain: none }
+  .notebook { mask: none }
+  .margin { grid-template: auto auto 150px / minmax(0, 1fr) }
+}
+
+@media (width < 760px) {
+  h1 { font-size: 1.7rem }
+  .controls { flex: 1 0 100%; flex-wrap: wrap; justify-content: space-between; gap: 4px 2px }
+  .controls button { padding-inline: 5px; font-size: 0.85rem }
+  .map { width: 760px }
+  /* Her longest thought takes two lines, and the fringe shouldn't jump when she has it. */
+  #thought { min-height: 2lh; line-height: 1.25 }
+}

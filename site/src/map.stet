@@ -12,6 +12,7 @@ import ./drawing/water
 import ./margin
 import ./playback
 import ./rules/calendar
+import ./rules/outing
 import ./rules/river { Bend, Step }
 
 var hovered: Step? = none
@@ -54,8 +55,36 @@ fn keep_layer<T: Equal + Copy + Owned>(
   })
 }
 
+// The map stays where a finger has put it for a while.
+action hold_still() {
+  restart if running
+
+  await sleep(5s)
+}
+
+// On a narrow screen the map scrolls sideways, and keeps her in view.
+fn follow_her(window_on_map: HTMLElement) {
+  var followed: Point? = none
+  loop {
+    _ = await Window.next_frame()
+    her = action.whereabouts(@frame.ride, outing.scene_at(@frame.ride, @frame.beat))
+    is_peeking = window_on_map.query_selector("[aria-expanded=true]") is not none
+    if followed != her and not (hold_still.running or is_peeking or playback.is_blur) {
+      middle = her.x / map_width * F64(window_on_map.scroll_width)
+      window_on_map.scroll_left = middle - F64(window_on_map.client_width) / 2.0
+    }
+
+    followed = her
+  }
+}
+
 pub view RiverMap() {
-  <div class="map-window">
+  <div
+    class="map-window"
+    on.pointerdown={hold_still()}
+    on.wheel={hold_still()}
+    on.mount={await follow_her(element)}
+  >
     <div class="map">
       <canvas
         id="land"
@@ -68,7 +97,7 @@ pub view RiverMap() {
         on.pointermove={@hovered = step_under(event)}
         on.pointerleave={@hovered = none}
         on.click={if step_under(event) is some(step) { playback.plant_flag(step) }}
-        aria-hidden="true"
+        role="presentation"
         on.mount={await keep_layer(element, () => playback.tide_time, water.draw)}
       ></canvas>
       for bend in Bend.all { <BendName bend={bend}/> }

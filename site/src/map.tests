@@ -1,4 +1,4 @@
-import test_tabs { wait }
+import test_tabs { css, wait }
 import ./drawing/felt
 import ./drawing/lane
 import ./helpers { hurry_to_july, map_color, open_paused, play_for, shows, text_of }
@@ -54,4 +54,18 @@ test "at a gallop the moon stands over the valley, and goes through a quarter ea
     expect (is_left_lit, is_right_lit) == lit_sides
     wait(1s)
   }
+}
+
+test "on a phone the page fits, and the map follows her unless a bend is being peeked at" {
+  tab = open_paused()
+  tab.resize(390, 800)
+  expect not tab.overflows_horizontally(css("html"))
+  play_for(tab, "Trot", 1s)
+  map = tab.bounding_box(css(".map"))
+  expect (map.x + course.at(87.5).x * map.width / map_width).is_near(195.0, 10.0)
+
+  tab.click("Stroll")
+  tab.press_in("Eel Corner", "enter")
+  wait(1s)
+  expect tab.bounding_box(css(".map")).x == map.x
 }

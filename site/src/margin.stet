@@ -4,6 +4,7 @@ import ./drawing/fringe { Fringe }
 import ./drawing/sheet
 import ./playback
 import ./rules/insights
+import ./rules/remarks
 import ./rules/rides { Ending }
 import ./rules/tides
 
@@ -56,7 +57,11 @@ pub view Margin() {
     <div class="fringe">
       <canvas
         id="fringe"
-        role="img"
+        role="slider"
+        aria-valuemin="0"
+        aria-valuemax={playback.ride_count}
+        aria-valuenow={@cursor.map(position => position + 1) else 0}
+        aria-valuetext={@picked.map(ride => remarks.summary(ride)) else "no ride picked"}
         aria-label="A fringe of {playback.ride_count.with_noun("stroke", "strokes")}. The arrow keys look back."
         tabindex="0"
         on.pointermove={pick(event)}
