@@ -74,7 +74,7 @@ button[aria-pressed="true"], button[aria-pressed="true"]:hover { background: var
 
 .slip { display: grid; gap: 4px; padding: 10px 12px; background: #fff2b3; box-shadow: 1px 2px 5px rgb(80 60 0 / 0.25); rotate: 0.6deg; font-size: 0.95rem }
 .slip label { gap: 2px; color: var(--red); font-size: inherit }
-.slip input { width: 100%; accent-color: var(--red) }
+.slip input { width: 100% }
 #verdict { color: var(--navy) }
 
 .notebook { flex: 1; display: grid; align-content: start; gap: 9px; min-height: 0; padding-bottom: 20px; overflow-y: auto; scrollbar-width: thin; mask: linear-gradient(to top, transparent, black 24px) }
@@ -84,7 +84,7 @@ button[aria-pressed="true"], button[aria-pressed="true"]:hover { background: var
 .remark { color: var(--navy); font-size: 1.05rem; rotate: -0.7deg }
 
 .bend { position: absolute; translate: -50% -50% }
-.bend button { gap: 0.15em; height: auto; min-height: 0; padding: 0.1em 0.35em; border-color: transparent; background: rgb(253 249 236 / 0.75); color: var(--navy); font-size: max(1.3cqw, 12px); font-weight: 700; line-height: 1.2; white-space: nowrap }
+.bend button { gap: 0.15em; height: auto; min-height: 0; padding: 0.1em 0.35em; border-color: transparent; background: none; color: var(--navy); font-size: max(1.3cqw, 11px); font-weight: 700; line-height: 1.2; white-space: nowrap }
 .bend button:hover:enabled, .bend button[aria-expanded="true"] { border-color: var(--navy); background: var(--highlighter) }
 .bend svg { width: 0.9em; height: 0.9em; stroke-width: 3 }
 .peek { --popover-width: 268px }
@@ -98,7 +98,7 @@ button[aria-pressed="true"], button[aria-pressed="true"]:hover { background: var
   main { grid-template: "header" "map" "margin" "notes" / minmax(0, 1fr); padding: 10px 10px 20px }
   .notes { contain: none }
   .notebook { mask: none }
-  .margin { grid-template: auto auto 150px / minmax(0, 1fr) }
+  .margin { grid-template: auto auto 150px / minmax(0, 1fr); gap: 8px }
 }
 
 @media (width < 760px) {

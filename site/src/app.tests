@@ -79,3 +79,8 @@ test "choosing a pace overrules the slowing down" {
   play_for(tab, "Gallop", 1s)
   expect not tab.is_visible(whisper) and text_of(tab, "#date") == "10 March"
 }
+
+test "pressing things at random breaks nothing" {
+  set_time_limit(120s)
+  open_paused().run_random_steps(40)
+}

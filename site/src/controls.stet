@@ -7,7 +7,12 @@ type Control = toggle_pause | skip_ahead | set_pace(Pace)
 
 var listener = shortcuts.Listener()
 
-live pause = Command { id: Control.toggle_pause, label: if playback.is_paused { "Play" } else { "Pause" }, keys: "p" }
+live pause = Command {
+  id: Control.toggle_pause,
+  label: if playback.is_paused { "Play" } else { "Pause" },
+  keys: "p",
+}
+
 const skip = Command { id: Control.skip_ahead, label: "Next tide", keys: "n" }
 
 fn command_for(pace: Pace) -> Command<Control> {
@@ -25,16 +30,33 @@ pub fn hear(event: KeyEvent) {
 
 pub view Controls() {
   <div class="controls">
-    <button aria-label={@pause.label} data-tip={@pause.label} data-tip-keys={@pause.keys} on.click={playback.toggle_pause()}>
+    <button
+      aria-label={@pause.label}
+      data-tip={@pause.label}
+      data-tip-keys={@pause.keys}
+      on.click={playback.toggle_pause()}
+    >
       <Icon name={if playback.is_paused { icons.play } else { icons.pause }}/>
     </button>
     <div class="paces" role="group" aria-label="The calendar's pace">
       for pace in Pace.all {
-        <button aria-pressed={pace == playback.pace} data-tip={pace.meaning} data-tip-keys={command_for(pace).keys} on.click={playback.set_pace(pace)}>
+        <button
+          aria-pressed={pace == playback.pace}
+          data-tip={pace.meaning}
+          data-tip-keys={command_for(pace).keys}
+          on.click={playback.set_pace(pace)}
+        >
           {pace.label}
         </button>
       }
     </div>
-    <button disabled={playback.is_year_over} data-tip="Skip to her next wait on the slipway" data-tip-keys={skip.keys} on.click={playback.skip_ahead()}>{skip.label}</button>
+    <button
+      disabled={playback.is_year_over}
+      data-tip="Skip to her next wait on the slipway"
+      data-tip-keys={skip.keys}
+      on.click={playback.skip_ahead()}
+    >
+      {skip.label}
+    </button>
   </div>
 }

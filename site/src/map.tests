@@ -69,3 +69,14 @@ test "on a phone the page fits, and the map follows her unless a bend is being p
   wait(1s)
   expect tab.bounding_box(css(".map")).x == map.x
 }
+
+test "the headwind that blows a wave flat can be seen, even at a canter" {
+  tab = open_paused()
+  tab.click("Canter")
+  wait(3500ms)
+  expect text_of(tab, "article:first-of-type .ending").starts_with("blown flat")
+
+  // The first gust starts just off the right of the map, and blows 170 to the left each second.
+  gust = Point(1280.0 - 3.5 * 170.0 - 14.0, 340.0 + 200.0 * felt.wobble(20))
+  expect shows(tab, "#action", felt.purple, gust)
+}

@@ -5,11 +5,11 @@ import ./rules/river { Step }
 import ./rules/tides
 
 pub table Pace | label: Str | beats_a_millisecond: Int | meaning: Str {
-  dawdle | "Dawdle" | 1 | "A tide in 36 seconds"
-  stroll | "Stroll" | 2 | "A tide in 18 seconds"
-  trot | "Trot" | 12 | "A tide in 3 seconds"
-  canter | "Canter" | 72 | "About a day a second"
-  gallop | "Gallop" | 504 | "About a week a second"
+  dawdle       | "Dawdle"   | 1                        | "A tide in 36 seconds"
+  stroll       | "Stroll"   | 2                        | "A tide in 18 seconds"
+  trot         | "Trot"     | 12                       | "A tide in 3 seconds"
+  canter       | "Canter"   | 72                       | "About a day a second"
+  gallop       | "Gallop"   | 504                      | "About a week a second"
 }
 
 // A hidden tab gets no frames, and the calendar shouldn't leap when it comes back.

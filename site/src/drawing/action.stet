@@ -33,6 +33,7 @@ pub fn draw(pen: Pen, frame: Frame) {
   if bore.flood > 0 { draw_driftwood(pen, frame.seconds) }
   draw_sky(pen, frame, bore)
   draw_bore(pen, frame.ride, outing.wave_position(beat), frame.seconds)
+  sky.draw_wind(pen, bore.wind, frame.seconds)
   draw_surfer(pen, frame.ride, scene, her, frame.seconds)
   if scene.stage == :celebrating { draw_confetti(pen, frame.seconds) }
   if scene.stage is :sinking | :celebrating {
@@ -65,12 +66,10 @@ fn draw_tag(pen: Pen, spot: Point, words: Str) {
 fn draw_sky(pen: Pen, frame: Frame, bore: Bore) {
   if frame.is_blur {
     sky.draw_moon(pen, Point(course.map_width / 2.0, 54.0), 36.0, moon.phase(frame.now))
-    return
+  } else {
+    sky.draw_day_and_night(pen, frame.now)
+    sky.draw_clouds(pen, weather.sky_at(bore.time), frame.seconds)
   }
-
-  sky.draw_day_and_night(pen, frame.now)
-  sky.draw_clouds(pen, weather.sky_at(bore.time), frame.seconds)
-  sky.draw_wind(pen, bore.wind, frame.seconds)
 }
 
 fn draw_driftwood(pen: Pen, seconds: F64) {

@@ -11,7 +11,7 @@ pub data Markers { ridden: Step?, waiting: Step?, hovered: Step?, recalled: Step
 pub fn draw(pen: Pen, markers: Markers) {
   if markers.recalled is some(step) { draw_trace(pen, step) }
   if markers.ridden is some(step) { draw_flag(pen, step, "this ride", felt.ink) }
-  if markers.hovered is some(step) and step != markers.waiting {
+  if markers.hovered is some(step) and step != markers.waiting and step != markers.ridden {
     felt.faintly(pen, 0.7, () => draw_flag(pen, step, distance_text(step), felt.red))
   }
 

@@ -50,6 +50,7 @@ pub fn draw_day_and_night(pen: Pen, time: Time) {
   faintly(pen, 0.4 + darkness(time), () => {
     draw_moon(pen, on_arc(moon_progress(time)).moved(0.0, 12.0), 21.0, moon.phase(time))
   })
+
   placed(pen, on_arc(sun_progress(time)), () => draw_sun(pen))
 }
 

@@ -3,7 +3,8 @@
 // `rides` is how many she has had, in all her years, when the thought comes to her.
 pub table Insight | rides: Int | thought: Str {
   habit           | 0          | "One stroke for each ride, as long as the ride. Just to keep count."
-  frill           | 12         | "They're getting shorter. Is it me? Hurry the calendar, and see what the margin does."
+  patience        | 2          | "Only seven hundred tides to go. Hurry the calendar, and watch the margin."
+  frill           | 12         | "They're getting shorter. Is it me?"
   rhythm          | 34         | "Long ones, short ones, long ones again. The margin is going frilly."
   fortnight       | 64         | "Every frill takes a fortnight. What else takes a fortnight?"
   moon            | 91         | "Walked home under a full moon, and stopped dead. I've been drawing the MOON!"

@@ -93,3 +93,19 @@ pub fn ride_on(tide: Tide) -> Ride {
 pub proof fn every_year_has_a_ride_home(year: Year) {
   claim ride_on(tides.harvest_tide(year)).ending == :home
 }
+
+// A peek never misleads. She doesn't cross a sandbank on a smaller wave than it says she needs, and
+// doesn't run aground at a bend where it says that the sand is covered.
+pub proof fn peeks_can_be_trusted(tide: Tide, bend: river.Bend) {
+  spec bore = bore_of(tide)
+  spec ride = ride_on(tide)
+  spec crest = river.sandbank_at(bore.time, bend).crest
+  spec cover = river.cover(bore.time, bend)
+  claim if ride.distance >= crest { bore.height_at(crest) >= 20 + max(0, -cover) }
+  claim if ride.ending == :aground and river.bend_at(ride.distance) == bend { cover < 0 }
+
+  prove river.bend_at(crest) == bend
+  river.is_barest_at_the_crest(bore.time, crest)
+  prove if ride.distance >= crest { bore.carries_her_at(crest) }
+  if ride.distance < home { river.is_barest_at_the_crest(bore.time, ride.distance + 1) }
+}

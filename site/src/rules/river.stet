@@ -87,6 +87,15 @@ pub fn bare_sand(time: Time, step: Step) -> Int {
   max(0, bank.top - from_crest * from_crest - level_at(time))
 }
 
+// A bank is barest at its crest, and is never bare where one bend gives way to the next.
+pub proof fn is_barest_at_the_crest(time: Time, step: Step) {
+  claim bare_sand(time, step) <= max(0, -cover(time, bend_at(step)))
+  claim if step == sandbank_at(time, bend_at(step)).crest {
+    bare_sand(time, step) == max(0, -cover(time, bend_at(step)))
+  }
+  claim if step % steps_a_bend == 0 { bare_sand(time, step) == 0 }
+}
+
 pub proof fn only_floods_move_sand(time: Time, later: Time, bend: Bend) {
   require time <= later <= time + calendar.day
   require floods.rise_at(time) == 0 and floods.rise_at(later) == 0
