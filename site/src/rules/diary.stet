@@ -110,6 +110,4 @@ pub proof fn a_finished_page_shows_a_ride_home(diary: Diary) {
   claim any ride in diary.finished() { ride.distance == river.home }
 
   rides.every_year_has_a_ride_home(diary.year)
-  harvest = tides.harvest_tide(diary.year) - tides.first_of(diary.year)
-  prove diary.finished()[harvest].distance == river.home
 }

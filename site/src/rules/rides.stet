@@ -104,8 +104,6 @@ pub proof fn peeks_can_be_trusted(tide: Tide, bend: river.Bend) {
   claim if ride.distance >= crest { bore.height_at(crest) >= 20 + max(0, -cover) }
   claim if ride.ending == :aground and river.bend_at(ride.distance) == bend { cover < 0 }
 
-  prove river.bend_at(crest) == bend
   river.is_barest_at_the_crest(bore.time, crest)
-  prove if ride.distance >= crest { bore.carries_her_at(crest) }
   if ride.distance < home { river.is_barest_at_the_crest(bore.time, ride.distance + 1) }
 }
