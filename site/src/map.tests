@@ -1,7 +1,9 @@
 import test_tabs { css, wait }
 import ./drawing/felt
 import ./drawing/lane
+import ./drawing/wave
 import ./helpers { hurry_to_july, map_color, open_paused, play_for, shows, text_of }
+import ./rules/rides
 import ./rules/tides
 
 with test_tabs
@@ -79,4 +81,22 @@ test "the headwind that blows a wave flat can be seen, even at a canter" {
   // The first gust starts just off the right of the map, and blows 170 to the left each second.
   gust = Point(1280.0 - 3.5 * 170.0 - 14.0, 340.0 + 200.0 * felt.wobble(20))
   expect shows(tab, "#action", felt.purple, gust)
+}
+
+test "the wave towers behind her at Gull Elbow, and has dwindled by The Teapot" {
+  tab = open_paused()
+  for (step, is_tall) in [(37.5, true), (137.5, false)] {
+    play_for(tab, "Stroll", 4s)
+    expect shows(tab, "#action", wave.face_color, course.at(step).moved(-36.0, -26.0)) == is_tall
+  }
+}
+
+test "a gallop shows where the last ride ended, and not where the next one will" {
+  tab = open_paused()
+  tab.click("Gallop")
+  wait(1s)
+  for (tide, is_shown) in [(13, true), (14, false)] {
+    far_end = course.at(F64(rides.ride_on(tide).distance))
+    expect shows(tab, "#action", felt.yellow, far_end) == is_shown
+  }
 }

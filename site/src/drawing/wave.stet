@@ -6,6 +6,8 @@ import ./course { sea_steps }
 import ./felt { Pen, curve, placed, wobble }
 import ./point { Point, mix }
 
+pub const face_color = "#c4ecff"
+
 // Darkens the river from the sea up to `front`.
 pub fn draw_tide(pen: Pen, front: F64) {
   var left = List<Point>(), right = List<Point>()
@@ -37,7 +39,7 @@ pub fn draw_crest(pen: Pen, bore: Bore, front: F64, seconds: F64) {
     felt.shape(
       pen,
       "M-62 0 C-42 -8 -44 -52 -14 -54 C0 -55 8 -44 3 -36 C-6 -44 -19 -36 -17 -22 C-15 -8 -4 -2 12 0",
-      "#c4ecff",
+      face_color,
       edge: felt.navy,
     )
     felt.sketch(pen, "M-46 -5 C-36 -14 -37 -32 -27 -41 M-32 -4 Q-26 -12 -27 -24", color: felt.blue)
