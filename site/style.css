@@ -16,7 +16,7 @@
   --wonky: 14px 5px 16px 6px / 6px 15px 5px 14px;
 }
 
-body { background: var(--paper); color: var(--ink); text-rendering: geometricPrecision }
+html, body { background: var(--paper); color: var(--ink); text-rendering: geometricPrecision }
 
 main {
   display: grid;
@@ -33,7 +33,7 @@ main {
 
 header { grid-area: header; display: flex; flex-wrap: wrap; align-items: center; gap: 4px 24px }
 h1 { margin: 0; color: var(--navy); font-size: 2rem; letter-spacing: 0; rotate: -1deg }
-.today { flex: 1 0 14rem; display: flex; align-items: baseline; gap: 10px; margin: 0; white-space: nowrap }
+.today { flex: 1 0 14rem; min-width: 0; display: flex; align-items: baseline; gap: 10px; margin: 0; white-space: nowrap }
 .today strong { font-size: 1.3rem }
 .today span { color: var(--pencil) }
 
@@ -52,6 +52,7 @@ button[aria-pressed="true"], button[aria-pressed="true"]:hover { background: var
 .paces { gap: 0 }
 .paces button { padding-inline: 9px }
 .paces button[aria-pressed="false"] { border-color: transparent }
+[role="tooltip"] kbd::before { content: "key " }
 
 .map-window { grid-area: map; align-self: start; overflow: auto hidden; border: 2.5px solid var(--ink); border-radius: var(--wonky) }
 .map { position: relative; aspect-ratio: 1200 / 620; container-type: inline-size }
@@ -77,7 +78,7 @@ button[aria-pressed="true"], button[aria-pressed="true"]:hover { background: var
 .slip input { width: 100% }
 #verdict { color: var(--navy) }
 
-.notebook { flex: 1; display: grid; align-content: start; gap: 9px; min-height: 0; padding-bottom: 20px; overflow-y: auto; scrollbar-width: thin; mask: linear-gradient(to top, transparent, black 24px) }
+.notebook { flex: 1; display: grid; align-content: start; gap: 9px; min-height: 0; padding-bottom: 20px; overflow: hidden auto; scrollbar-width: thin; mask: linear-gradient(to top, transparent, black 24px) }
 .notebook article { padding-left: 8px; border-left: 5px solid; border-radius: 4px }
 .notebook h3 { display: flex; justify-content: space-between; margin: 0; padding-right: 4px; font-size: 0.9rem; font-weight: 400; letter-spacing: 0 }
 .ending { color: var(--pencil); font-size: 0.9rem }
@@ -94,7 +95,7 @@ button[aria-pressed="true"], button[aria-pressed="true"]:hover { background: var
 
 .whisper { grid-area: map; place-self: end center; z-index: 1; margin: 0 0 12px; padding: 4px 14px; border: 2px solid var(--ink); border-radius: var(--wonky); background: var(--highlighter); font-weight: 700; rotate: -1deg }
 
-@media (width < 1000px) {
+@media (width < 1080px) {
   main { grid-template: "header" "map" "margin" "notes" / minmax(0, 1fr); padding: 10px 10px 20px }
   .notes { contain: none }
   .notebook { mask: none }

@@ -15,9 +15,7 @@ pub fn draw(pen: Pen, time: Time) {
 
   outline = curve(course.lengthwise(-1.0) + course.lengthwise(1.0).reversed(), shake: 1.3)
   color_in(pen, outline)
-  if flood > 0 {
-    faintly(pen, 0.62 + F64(flood) / 600.0, () => fill(pen, outline, felt.mud))
-  }
+  if flood > 0 { muddy(pen, outline, flood) }
 
   felt.within(pen, outline, () => {
     for bend in Bend.all {
@@ -70,6 +68,15 @@ fn color_in(pen: Pen, outline: Path2D) {
       }
     })
   })
+}
+
+// Flood water is brown, until it clears in the estuary.
+fn muddy(pen: Pen, outline: Path2D, flood: Int) {
+  silt = pen.create_linear_gradient(70, 400, 190, 380)
+  silt.add_color_stop(0, "{felt.mud}00")
+  silt.add_color_stop(1, felt.mud)
+  pen.fill_style = silt
+  faintly(pen, 0.62 + F64(flood) / 600.0, () => pen.fill(outline, :nonzero))
 }
 
 fn draw_flooded_fields(pen: Pen, flood: Int) {

@@ -93,6 +93,7 @@ pub proof fn is_barest_at_the_crest(time: Time, step: Step) {
   claim if step == sandbank_at(time, bend_at(step)).crest {
     bare_sand(time, step) == max(0, -cover(time, bend_at(step)))
   }
+
   claim if step % steps_a_bend == 0 { bare_sand(time, step) == 0 }
 }
 
