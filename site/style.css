@@ -92,6 +92,7 @@ button[aria-pressed="true"], button[aria-pressed="true"]:hover { background: var
 .peek > * { padding: 8px 12px; border: 2px solid var(--ink); border-radius: var(--wonky); background: #fffefa; color: var(--ink) }
 .peek canvas { display: block; width: 240px; height: 120px }
 .peek p { margin: 6px 0 0; font-size: 0.95rem; line-height: 1.25 }
+#peeked { margin: 0 0 4px; color: var(--red); font-size: 0.85rem }
 
 .whisper { grid-area: map; place-self: end center; z-index: 1; margin: 0 0 12px; padding: 4px 14px; border: 2px solid var(--ink); border-radius: var(--wonky); background: var(--highlighter); font-weight: 700; rotate: -1deg }
 

@@ -64,6 +64,8 @@ test "a gallop slows for the first ride home, stops at New Year, and goes on whe
   expect text_of(tab, "#totals")
     == "She caught 705 bores, surfed {kilometres.with_commas()} km, and got home {homecomings} times."
   expect text_of(tab, "#verdict").contains("1 of 1 flag")
+  tab.click("Long Sulk")
+  expect text_of(tab, "#peeked") == "At the last bore: 31 December, 17:44"
 
   tab.click("Pause")
   tab.click("Turn the page")

@@ -7,25 +7,17 @@ import ./drawing/course { map_height, map_width }
 import ./drawing/section { Section }
 import ./drawing/sheet
 import ./playback
+import ./rules/calendar { clock_text, date_text }
 import ./rules/floods
-import ./rules/rides { least_wave }
-import ./rules/river { Bend, distance_text }
+import ./rules/peeks { Peek }
+import ./rules/river { Bend }
 
-fn section_of(bend: Bend) -> Section {
-  time = playback.tide_time
+fn section_of(peek: Peek) -> Section {
   Section {
-    pool: river.pool_depth(time, bend),
-    cover: river.cover(time, bend),
-    is_in_flood: floods.rise_at(time) > 0,
+    pool: river.pool_depth(peek.time(), peek.bend),
+    cover: peek.cover(),
+    is_in_flood: floods.rise_at(peek.time()) > 0,
   }
-}
-
-fn sand_report(bend: Bend) -> Text {
-  cover = river.cover(playback.tide_time, bend)
-  bank = "The sandbank at {distance_text(river.sandbank_at(playback.tide_time, bend).crest)}"
-  if cover > 0 { return "{bank} is {cover} cm under, so it won't stop her." }
-  if cover == 0 { return "{bank} is just awash, so it won't stop her." }
-  "{bank} stands {-cover} cm bare. She needs a wave of {least_wave - cover} cm to cross it."
 }
 
 pub view BendName(bend: Bend) {
@@ -46,24 +38,28 @@ pub view BendName(bend: Bend) {
       placement={Placement { side: if is_northern { :top } else { :bottom }, align: :center }}
     >
       view label() { <Icon name={icons.search}/> {bend.title} }
-      <Peek bend={bend}/>
+      <Depths bend={bend}/>
     </Popover>
   </div>
 }
 
-view Peek(bend: Bend) {
+view Depths(bend: Bend) {
+  live peek = peeks.at(playback.page, bend)
+  live which = if playback.next_tide is none { "last" } else { "next" }
+
+  <p id="peeked">"At the {@which} bore: {date_text(@peek.time())}, {clock_text(@peek.time())}"</p>
   <canvas
     id="section"
     aria-hidden="true"
     on.mount={
       await sheet.keep_painted(
         element,
-        () => section_of(bend),
+        () => section_of(@peek),
         (pen, slice, _, _) => slice.draw(pen),
       )
     }
   ></canvas>
   <p id="depth">
-    "{bend.title} is {section_of(bend).pool_text()} deep at low water. {sand_report(bend)}"
+    "{bend.title} is {section_of(@peek).pool_text()} deep at low water. {@peek.advice()}"
   </p>
 }

@@ -1,6 +1,6 @@
 import test_tabs { css }
 import ./drawing/felt
-import ./helpers { hex, hurry_to_july, open_paused, text_of }
+import ./helpers { hex, hurry_to, hurry_to_july, open_paused, play_for, skip_tides, text_of }
 
 with test_tabs
 
@@ -33,4 +33,27 @@ test "a peek shows the sand covered in winter, and bare in a new place in summer
     == "Gull Elbow is 2.90 m deep at low water. "
       + "The sandbank at 3.2 km stands 9 cm bare. She needs a wave of 29 cm to cross it."
   expect hex(tab.color_at(css("#section"), 158.0, 35.0)) == felt.sand
+}
+
+test "once she has set off, a peek is about the bore that can be flagged, and says so" {
+  set_time_limit(120s)
+  tab = open_paused()
+  hurry_to(tab, 296)
+  tab.click("Long Sulk")
+  expect text_of(tab, "#peeked") == "At the next bore: 3 June, 14:09"
+  expect text_of(tab, "#depth").ends_with("3 cm bare. She needs a wave of 23 cm to cross it.")
+
+  // The river drops by a centimetre overnight, and the next wave is only 23 cm tall at the crest.
+  play_for(tab, "Trot", 500ms)
+  tab.click("Long Sulk")
+  expect text_of(tab, ".slip h2") == "Next bore: 4 June, 02:34"
+  expect text_of(tab, "#peeked") == "At the next bore: 4 June, 02:34"
+  expect text_of(tab, "#depth")
+    == "Long Sulk is 1.86 m deep at low water. "
+      + "The sandbank at 11.6 km stands 4 cm bare. She needs a wave of 24 cm to cross it."
+
+  // A peek that's left open keeps up.
+  skip_tides(tab, 2)
+  expect text_of(tab, "article:first-of-type .ending") == "ran aground at Long Sulk"
+  expect text_of(tab, "#peeked") == "At the next bore: 4 June, 14:59"
 }

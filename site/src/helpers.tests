@@ -1,6 +1,8 @@
 import test_tabs { TestColor, BrowserTab, css, open_blank_tab, wait }
 import ./drawing/course { map_width }
 import ./drawing/point { Point }
+import ./rules/calendar { clock_text, date_text }
+import ./rules/tides { Tide }
 
 pub const frame = 250ms
 
@@ -19,6 +21,12 @@ pub fn play_for(tab: BrowserTab, pace: Str, time: Duration) {
   tab.click(pace)
   wait(time)
   tab.click("Pause")
+  wait(frame)
+}
+
+// Leaves her waiting on the slipway, that many tides later.
+pub fn skip_tides(tab: BrowserTab, count: Int) {
+  for _ in 0..count { tab.press("n") }
   wait(frame)
 }
 
@@ -57,10 +65,24 @@ pub fn click_map(tab: BrowserTab, spot: Point) {
   wait(frame)
 }
 
-// Leaves her waiting for tide 364, on 8 July. The gallop is broken by the ride home on tide 118.
+// Takes a page that has just been opened to her wait for a tide of year 1.
+pub fn hurry_to(tab: BrowserTab, tide: Tide) {
+  var to_go = Int(tide)
+
+  // The gallop is broken by the ride home on tide 118.
+  if tide > 118 {
+    play_for(tab, "Gallop", 8500ms)
+    tab.click("Next tide")
+    to_go -= 119
+  }
+
+  if to_go >= 7 { play_for(tab, "Gallop", 500ms * (to_go / 7)) }
+  skip_tides(tab, to_go % 7)
+  time = tides.time_of(tide)
+  expect text_of(tab, ".slip h2") == "Next bore: {date_text(time)}, {clock_text(time)}"
+}
+
 pub fn hurry_to_july(tab: BrowserTab) {
-  play_for(tab, "Gallop", 8500ms)
-  tab.click("Next tide")
-  play_for(tab, "Gallop", 17_500ms)
+  hurry_to(tab, 364)
   expect text_of(tab, "#date") == "8 July"
 }
