@@ -32,6 +32,12 @@ pub fn Bore.drag(self) -> Int { friction + @wind.drag + @flood_drag() }
 
 pub fn Bore.height_at(self, step: Step) -> Int { @height - @drag() * step / 100 }
 
+// A wave never grows, and never loses more than two centimetres in a step.
+pub proof fn wears_down(bore: Bore, step: Step, later: Step) {
+  require step <= later
+  claim 0 <= bore.height_at(step) - bore.height_at(later) <= 2 * (later - step)
+}
+
 // Where the sand is bare, the wave has to cover it and still have enough left to float her.
 pub fn Bore.carries_her_at(self, step: Step) -> Bool {
   @height_at(step) - river.bare_sand(@time, step) >= least_wave

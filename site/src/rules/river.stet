@@ -97,6 +97,17 @@ pub proof fn is_barest_at_the_crest(time: Time, step: Step) {
   claim if step % steps_a_bend == 0 { bare_sand(time, step) == 0 }
 }
 
+// A bank is a centimetre lower one step from its crest, and at least two more for each step after.
+pub proof fn falls_away_from_the_crest(time: Time, bend: Bend, step: Step) {
+  require bend_at(step) == bend
+
+  spec away = (step - sandbank_at(time, bend).crest).abs()
+  claim if away <= 1 { bare_sand(time, step) == max(0, -cover(time, bend) - away) }
+  claim if away >= 1 {
+    bare_sand(time, step) <= max(0, -cover(time, bend) - 2 * away + 1)
+  }
+}
+
 pub proof fn only_floods_move_sand(time: Time, later: Time, bend: Bend) {
   require time <= later <= time + calendar.day
   require floods.rise_at(time) == 0 and floods.rise_at(later) == 0
