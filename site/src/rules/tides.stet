@@ -69,17 +69,31 @@ pub fn height_of(tide: Tide) -> Int {
   neap_height + pull(time_of(tide)) * lift(time_of(tide)) / 1000
 }
 
-// The bore that's closest to the new or full moon that's closest to the September equinox.
-pub fn harvest_tide(year: Year) -> Tide {
+// The bore that's closest to the new or full moon that's closest to an equinox.
+fn equinox_tide(year: Year, equinox: Int) -> Tide {
+  require equinox == march_equinox or equinox == september_equinox
   claim first_of(year) <= result < first_of(year) + count_in(year)
-  claim (time_of(result) % year_length - september_equinox).abs() <= 8 * day
+  claim (time_of(result) % year_length - equinox).abs() <= 8 * day
   claim moon.from_new_or_full(time_of(result)) <= interval / 2
 
-  peak = moon.last_new_or_full(new_year(year) + september_equinox + fortnight / 2)
+  peak = moon.last_new_or_full(new_year(year) + equinox + fortnight / 2)
   tide = first_from(peak - interval / 2)
   proof calendar.counts_from_new_year(time_of(tide), year)
   proof moon.is_no_further_than(time_of(tide), peak)
   tide
+}
+
+pub fn harvest_tide(year: Year) -> Tide { equinox_tide(year, september_equinox) }
+
+// A year's page has every bore that comes in that year, and no other.
+pub proof fn belongs_to_its_year(tide: Tide, year: Year) {
+  claim (first_of(year) <= tide < first_of(year) + count_in(year))
+    == (new_year(year) <= time_of(tide) < new_year(year) + 365 * day)
+}
+
+pub proof fn comes_twice_a_day(tide: Tide, next: Tide) {
+  require next == tide + 1
+  claim 12 * hour + 25 * minute <= time_of(next) - time_of(tide) <= 12 * hour + 26 * minute
 }
 
 pub proof fn comes_later_each_day(today: Tide, tomorrow: Tide) {
@@ -99,4 +113,21 @@ pub proof fn swells_with_the_moon(spring: Tide, neap: Tide) {
 pub proof fn is_greatest_near_an_equinox(year: Year, tide: Tide) {
   claim height_of(harvest_tide(year)) >= great_height
   claim if height_of(tide) >= great_height { from_equinox(time_of(tide)) <= 12 * day }
+}
+
+// Every year has a two-metre bore between 12 and 28 March, and another between 15 September and
+// 1 October. These are given as dates, so that they don't rely on where the code puts the
+// equinoxes.
+pub proof fn is_great_at_both_equinoxes(year: Year) {
+  spec (spring, autumn) = (equinox_tide(year, march_equinox), harvest_tide(year))
+  claim height_of(spring) >= 200 and 70 <= calendar.day_of_year(time_of(spring)) <= 86
+  claim height_of(autumn) >= 200 and 257 <= calendar.day_of_year(time_of(autumn)) <= 273
+}
+
+// A two-metre bore only ever comes from 8 March to 1 April, or from 11 September to 5 October.
+pub proof fn is_great_in_no_other_season(tide: Tide) {
+  require height_of(tide) >= 200
+  claim calendar.day_of_year(time_of(tide)) is 66..=90 | 253..=277
+
+  is_greatest_near_an_equinox(1, tide)
 }
