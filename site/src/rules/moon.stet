@@ -27,9 +27,35 @@ pub proof fn is_no_further_than(time: Time, peak: Time) {
   claim from_new_or_full(time) <= (time - peak).abs()
 }
 
+// How long it has been since the moon was new.
+fn age(time: Time) -> Int { (time - first_new_moon).floor_mod(2 * fortnight) }
+
 // This runs from 0 at new moon, through 0.5 at full moon, and up to 1.
-pub fn phase(time: Time) -> F64 {
-  F64((time - first_new_moon).floor_mod(2 * fortnight)) / F64(2 * fortnight)
+pub fn phase(time: Time) -> F64 { F64(age(time)) / F64(2 * fortnight) }
+
+// How many seconds from new or full someone would judge the moon to be, by its drawing alone.
+pub spec fn seems_from_new_or_full(drawn: F64) -> F64 {
+  min(min(drawn, 1.0 - drawn), (drawn - 0.5).abs()) * F64(2 * fortnight)
+}
+
+// The moon that's drawn is the one that raises the tides.
+pub proof fn is_one_moon(time: Time) {
+  claim 0.0 <= phase(time) < 1.0
+  claim (seems_from_new_or_full(phase(time)) - F64(from_new_or_full(time))).abs() <= 0.001
+
+  prove since_new_or_full(time)
+    == if age(time) < fortnight { age(time) } else { age(time) - fortnight }
+
+  rounding_is_slight(age(time), from_new_or_full(time))
+}
+
+proof fn rounding_is_slight(seconds_old: Int, astray: Int) {
+  require 0 <= seconds_old < 2 * fortnight and 0 <= astray <= fortnight
+  require astray
+    == min(min(seconds_old, 2 * fortnight - seconds_old), (seconds_old - fortnight).abs())
+
+  spec drawn = F64(seconds_old) / F64(2 * fortnight)
+  claim (seems_from_new_or_full(drawn) - F64(astray)).abs() <= 0.001
 }
 
 expect phase(first_new_moon) == 0.0

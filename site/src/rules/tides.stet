@@ -109,6 +109,17 @@ pub proof fn swells_with_the_moon(spring: Tide, neap: Tide) {
   claim height_of(spring) > height_of(neap)
 }
 
+// The same holds for someone who goes by the moon that they see.
+pub proof fn swells_with_the_drawn_moon(spring: Tide, neap: Tide) {
+  require moon.seems_from_new_or_full(moon.phase(time_of(spring))) <= F64(2 * day)
+  require moon.seems_from_new_or_full(moon.phase(time_of(neap))) >= F64(fortnight - 4 * day) / 2.0
+  claim height_of(spring) > height_of(neap)
+
+  moon.is_one_moon(time_of(spring))
+  moon.is_one_moon(time_of(neap))
+  swells_with_the_moon(spring, neap)
+}
+
 // Every year has a two-metre bore, and none comes more than twelve days from an equinox.
 pub proof fn is_greatest_near_an_equinox(year: Year, tide: Tide) {
   claim height_of(harvest_tide(year)) >= great_height
