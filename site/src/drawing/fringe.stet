@@ -104,11 +104,8 @@ fn Fringe.reaches(self, time: Int) -> Bool {
 
 fn Fringe.draw_moons(self, pen: Pen) {
   radius = min(@pitch() * 10.0, 8.0)
-  for fortnights in 1..=25 {
-    time = moon.last_new_or_full(new_year(@year)) + fortnights * moon.fortnight
-    if @reaches(time) {
-      sky.draw_moon(pen, Point(@x_at(time), @y_at(home) + 13.0), radius, moon.phase(time))
-    }
+  for time in tides.moons_of(@year, @ride_count) {
+    sky.draw_moon(pen, Point(@x_at(time), @y_at(home) + 13.0), radius, moon.phase(time))
   }
 }
 

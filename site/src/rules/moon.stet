@@ -22,6 +22,27 @@ pub fn last_new_or_full(time: Time) -> Int {
   first_new_moon + (time - first_new_moon).floor_div(fortnight) * fortnight
 }
 
+// Every new and full moon from one time up to, but not including, another.
+pub fn new_and_full_between(from: Time, to: Time) -> List<Time> {
+  claim every time: Time {
+    result.has(time) == (from <= time < to and from_new_or_full(time) == 0)
+  }
+
+  var found = List<Time>()
+  var next = last_new_or_full(from)
+  while next < to {
+    invariant (next - first_new_moon) % fortnight == 0
+    invariant every time: Time {
+      found.has(time) == (from <= time < min(next, to) and from_new_or_full(time) == 0)
+    }
+
+    if next >= from { found.push(next) }
+    next += fortnight
+  }
+
+  found
+}
+
 pub proof fn is_no_further_than(time: Time, peak: Time) {
   require (peak - first_new_moon) % fortnight == 0
   claim from_new_or_full(time) <= (time - peak).abs()

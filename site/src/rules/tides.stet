@@ -85,6 +85,20 @@ fn equinox_tide(year: Year, equinox: Int) -> Tide {
 
 pub fn harvest_tide(year: Year) -> Tide { equinox_tide(year, september_equinox) }
 
+// The new and full moons that go with a year's first bores. Each belongs to the bore that's nearest
+// to it, even across New Year, so none falls between two pages.
+pub fn moons_of(year: Year, bore_count: Int) -> List<Time> {
+  require 0 <= bore_count <= 706
+  claim every time: Time {
+    spec nearest_bore = (time - first_bore + interval / 2).floor_div(interval)
+    result.has(time)
+      == (moon.from_new_or_full(time) == 0 and 0 <= nearest_bore - first_of(year) < bore_count)
+  }
+
+  from = time_of(first_of(year)) - interval / 2
+  moon.new_and_full_between(from, from + bore_count * interval)
+}
+
 // A year's page has every bore that comes in that year, and no other.
 pub proof fn belongs_to_its_year(tide: Tide, year: Year) {
   claim (first_of(year) <= tide < first_of(year) + count_in(year))

@@ -29,3 +29,9 @@ test "both equinoxes bring far bigger bores than the solstices" (year: Year) {
   expect min(tallest_in(year, :march), tallest_in(year, :september)) >= 200
   expect max(tallest_in(year, :june), tallest_in(year, :december)) <= 170
 }
+
+test "a moon late on New Year's Eve goes on the new page, if that has the nearer bore" {
+  eve = moons_of(347, count_in(347))[0]
+  expect date_text(eve) == "31 December"
+  expect moons_of(346, count_in(346)).last() == eve - fortnight
+}
