@@ -78,8 +78,6 @@ pub fn skip_ahead() {
   @is_lingering = false
 }
 
-pub fn turn_page() {
-  if @is_year_over and Year.of(@year + 1) is some(next) { @page = Diary(next) }
-}
+pub fn turn_page() { @page.turn_page() }
 
 pub fn plant_flag(step: Step) { @page.plant_flag(step) }

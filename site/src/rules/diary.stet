@@ -16,6 +16,24 @@ pub type Diary {
   claim @plan.size == tides.count_in(@year)
   claim every i in 0..@plan.size { @plan[i] == nth_ride(@year, i) }
   claim 0 <= @played < @plan.size * outing.length
+  claim every method except [turn_page] { carries_on(old self, self) }
+
+// Whether she has set off on this bore. That goes by the beat, and not by `next_tide`.
+spec fn has_begun(page: Diary, tide: Tide) -> Bool {
+  (tide - tides.first_of(page.year)) * outing.length + outing.launch <= page.played
+}
+
+// It's the same year, time hasn't gone back, and each ride that had begun has the flag that it had.
+pub spec fn carries_on(was: Diary, now: Diary) -> Bool {
+  now.year == was.year and now.played >= was.played and every tide: Tide {
+    if has_begun(was, tide) { now.flag_for(tide) == was.flag_for(tide) }
+  }
+}
+
+// Nothing has happened but the passing of time.
+pub spec fn only_plays_on(was: Diary, now: Diary) -> Bool {
+  identical(now, Diary { ..was, played: now.played }) and now.played >= was.played
+}
 
 fn nth_ride(year: Year, index: Int) -> Ride {
   require 0 <= index <= 706
@@ -25,6 +43,9 @@ fn nth_ride(year: Year, index: Int) -> Ride {
 
 // The year opens with her waiting on the slipway.
 pub fn Diary.new(year: Year) -> Diary {
+  claim result.year == year and result.next_tide() == tides.first_of(year)
+  claim result.finished_count() == 0 and every tide: Tide { result.flag_for(tide) is none }
+
   plan = List.filled_by(tides.count_in(year), i => nth_ride(year, i))
   Diary { year, plan: Frozen.of(plan), played: outing.arrival, flags: Map() }
 }
@@ -36,7 +57,15 @@ pub fn Diary.is_over(self) -> Bool { @played == @last_beat() }
 pub fn Diary.beat(self) -> Beat { @played % outing.length }
 
 // The ride of the outing that's being shown, which may not have begun yet.
-pub fn Diary.current(self) -> Ride { @plan[@played / outing.length] }
+pub fn Diary.current(self) -> Ride {
+  claim result == nth_ride(@year, @played / outing.length)
+
+  // While its flag can still be moved, she's on dry land.
+  claim (@next_tide() == result.tide)
+    == (outing.scene_at(result, @beat()).stage is :cycling | :waiting)
+
+  @plan[@played / outing.length]
+}
 
 // An outing can spill over New Year, and her watch then waits at the edge of the page.
 pub fn Diary.now(self) -> Time {
@@ -55,6 +84,13 @@ pub fn Diary.finished(self) -> [Ride] {
   claim @played / outing.length <= result.size <= @played / outing.length + 1
   claim if @is_over() { result.size == tides.count_in(@year) }
 
+  // A ride is entered on the beat that it ends, which is never while its flag can still be moved.
+  claim every i in 0..@plan.size {
+    (i < result.size) == (i * outing.length + outing.finish(@plan[i]) <= @played)
+  }
+
+  claim every ride in result { has_begun(self, ride.tide) and @next_tide() != ride.tide }
+
   @plan[..@finished_count()]
 }
 
@@ -67,12 +103,19 @@ pub fn Diary.play(edit self, beats: Size) {
 
 // The first bore that she hasn't caught yet, unless this year has no more.
 pub fn Diary.next_tide(self) -> Tide? {
+  claim every ride in @plan {
+    has_begun(self, ride.tide) == if result is some(next) { ride.tide < next } else { true }
+  }
+
+  claim if result is some(next) { 0 <= next - tides.first_of(@year) < tides.count_in(@year) }
+
   index = @played / outing.length + if @beat() >= outing.launch { 1 } else { 0 }
   @plan.get(index)?.tide
 }
 
 // Skips to the next time that she arrives at the slipway.
 pub fn Diary.skip_ahead(edit self) {
+  claim only_plays_on(old self, self)
   claim @is_over() or @beat() == outing.arrival
   claim @is_over() or old @played < @played <= old @played + outing.length
 
@@ -81,6 +124,12 @@ pub fn Diary.skip_ahead(edit self) {
 
 // How long it is until she sets off on the year's first ride home, unless she already has.
 pub fn Diary.beats_to_homecoming(self) -> Size? {
+  // The page says that it's slowing down, so that mustn't happen until it's too late to flag.
+  claim if result is some(beats) {
+    (@played + beats) % outing.length == outing.launch
+      and @plan.get((@played + beats) / outing.length)?.ending == :home
+  }
+
   first = try @plan.find_where(ride => ride.ending == :home)
   beats = first * outing.length + outing.launch - @played
   if beats > 0 { beats } else { none }
@@ -99,10 +148,24 @@ pub fn Diary.plant_flag(edit self, step: Step) {
     }
   }
 
+  claim every tide: Tide {
+    tide == @next_tide() or @flag_for(tide) == (old self).flag_for(tide)
+  }
+
   claim identical(self, Diary { ..old self, flags: @flags })
 
   tide = @next_tide() else return
   @flags[tide] = step
+}
+
+pub fn Diary.turn_page(edit self) {
+  claim if (old self).is_over() and old @year < 9999 {
+    @year == old @year + 1 and identical(self, Diary(@year))
+  } else {
+    identical(self, old self)
+  }
+
+  if @is_over() and Year.of(@year + 1) is some(next) { self = Diary(next) }
 }
 
 pub proof fn a_finished_page_shows_a_ride_home(diary: Diary) {

@@ -32,3 +32,13 @@ test "the year stops on its last evening, with no bore left to flag" {
   expect diary.is_over() and diary.next_tide() is none and diary.flags.size == 0
   expect calendar.date_text(diary.now()) == "31 December"
 }
+
+test "the page only turns once its year is over, and never past the last year" {
+  (year, next) = each((1, 2), (9998, 9999), (9999, 9999))
+  var diary = Diary(year)
+  diary.turn_page()
+  expect diary.year == year
+  diary.play(1_000_000_000)
+  diary.turn_page()
+  expect diary.year == next and diary.is_over() == (next == year)
+}
