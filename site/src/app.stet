@@ -7,7 +7,17 @@ import ./margin { Margin }
 import ./notebook { Notebook }
 import ./playback
 import ./rules/calendar { clock_text, date_text }
+import ./rules/diary { Diary }
 import ./rules/rides
+
+// Every handler and task has to change the diary through playback's functions, which have claims.
+claim never uses Diary.new except [playback.first_page, playback.turn_page]
+claim never uses Diary.play except [playback.play, playback.skip_ahead]
+claim never uses Diary.plant_flag except [playback.plant_flag]
+
+// Only the river and the slider plant flags, and only the button at the year's end turns the page.
+claim never uses playback.plant_flag except [RiverMap, Forecast]
+claim never uses playback.turn_page except [YearEnd]
 
 task learn_to_write { handwriting.install() }
 

@@ -21,6 +21,8 @@ fn section_of(peek: Peek) -> Section {
 }
 
 pub view BendName(bend: Bend) {
+  claim never uses playback.plant_flag
+
   // The bends swing north and south by turns, and each name goes on the outside.
   is_northern = Int(bend) % 2 == 0
   middle = F64(bend.middle()) + 0.5

@@ -18,7 +18,9 @@ const longest_frame = 250
 // The beat at which she has been cheered for long enough.
 const end_of_applause = 31_000
 
-pub var page = Diary(1)
+fn first_page() -> Diary { Diary(1) }
+
+pub var page = first_page()
 pub var pace = Pace.stroll
 pub var is_paused = Window.matches_media("(prefers-reduced-motion: reduce)")
 
@@ -40,6 +42,9 @@ pub live is_year_over = @page.is_over()
 live true_pace = if @is_lingering { Pace.stroll } else { @pace }
 pub live is_blur = @true_pace is :canter | :gallop and not @is_paused and not @is_year_over
 
+// The page says when it's lingering, which would give away a ride that could still be flagged.
+tested claim if @is_lingering { @ride.ending == :home and @next_tide != @ride.tide }
+
 task run_calendar {
   run while not @is_paused and not @is_year_over
 
@@ -54,6 +59,8 @@ task run_calendar {
 }
 
 fn play(beats: Size) {
+  claim diary.only_plays_on(old @page, @page)
+
   is_hurried = @pace is :trot | :canter | :gallop
   if is_hurried and @page.beats_to_homecoming() is some(to_go) and to_go <= beats {
     @page.play(to_go)
@@ -65,19 +72,36 @@ fn play(beats: Size) {
   if @page.beat() >= end_of_applause { @is_lingering = false }
 }
 
-pub fn toggle_pause() { @is_paused = not @is_paused }
+pub fn toggle_pause() {
+  claim identical(@page, old @page)
+
+  @is_paused = not @is_paused
+}
 
 pub fn set_pace(chosen: Pace) {
+  claim identical(@page, old @page)
+
   @pace = chosen
   @is_paused = false
   @is_lingering = false
 }
 
 pub fn skip_ahead() {
+  claim diary.only_plays_on(old @page, @page)
+
   @page.skip_ahead()
   @is_lingering = false
 }
 
-pub fn turn_page() { @page.turn_page() }
+pub fn turn_page() {
+  claim identical(@page, old @page) or (old @page).is_over() and @page.year == old @page.year + 1
 
-pub fn plant_flag(step: Step) { @page.plant_flag(step) }
+  @page.turn_page()
+}
+
+pub fn plant_flag(step: Step) {
+  claim diary.carries_on(old @page, @page)
+  claim if @page.next_tide() is some(tide) { @page.flag_for(tide) == step }
+
+  @page.plant_flag(step)
+}

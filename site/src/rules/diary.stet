@@ -50,6 +50,9 @@ pub fn Diary.new(year: Year) -> Diary {
   Diary { year, plan: Frozen.of(plan), played: outing.arrival, flags: Map() }
 }
 
+// A claim about a var that holds a Diary needs to be shown that there is one.
+pub spec fn any_page() -> Diary { Diary(1) }
+
 fn Diary.last_beat(self) -> Int { @plan.size * outing.length - 1 }
 
 pub fn Diary.is_over(self) -> Bool { @played == @last_beat() }
