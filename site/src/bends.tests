@@ -1,6 +1,10 @@
 import test_tabs { css }
 import ./drawing/felt
-import ./helpers { hex, hurry_to, hurry_to_july, open_paused, play_for, skip_tides, text_of }
+import ./drawing/point { Point }
+import ./helpers {
+  Line, centimetres_up_to, hex, hurry_to, hurry_to_july, open_paused, play_for, read_canvas,
+  skip_tides, text_of,
+}
 
 with test_tabs
 
@@ -51,6 +55,11 @@ test "once she has set off, a peek is about the bore that can be flagged, and sa
   expect text_of(tab, "#depth")
     == "Long Sulk is 1.86 m deep at low water. "
       + "The sandbank at 11.6 km stands 4 cm bare. She needs a wave of 24 cm to cross it."
+  over_the_pool = Line { middle: Point(62.0, 32.0), size: 16.0 }
+  over_the_sand = Line { middle: Point(166.0, 25.6), size: 16.0 }
+  expect read_canvas(tab, "#section", over_the_pool, ["1.85 m", "1.86 m", "1.87 m"], width: 240.0)
+    == "1.86 m"
+  expect read_canvas(tab, "#section", over_the_sand, centimetres_up_to(24), width: 240.0) == "4 cm"
 
   // A peek that's left open keeps up.
   skip_tides(tab, 2)

@@ -1,6 +1,8 @@
+import math { pi }
 import test_tabs { TestColor, BrowserTab, css, open_blank_tab, wait }
 import ./drawing/course { map_width }
 import ./drawing/point { Point }
+import ./lettering/handwriting
 import ./rules/calendar { clock_text, date_text }
 import ./rules/tides { Tide }
 
@@ -51,6 +53,38 @@ pub fn shows(tab: BrowserTab, layer: Str, color: Str, spot: Point) -> Bool {
     hex(map_color(tab, layer, spot.moved(right, down))) == color
   })
 }
+
+// Where some words are written on a canvas: the middle of their line, and their size and slope.
+pub data Line { middle: Point, size: F64, tilt: F64 = 0.0 }
+
+// Reads dark words on a light ground, by looking for ink wherever her pen would have gone. A 3 fits
+// inside an 8, so this gives the fullest of the choices that fit. `width` is how wide the canvas's
+// drawing is, in the units of `line`.
+pub fn read_canvas(
+  tab: BrowserTab,
+  canvas: Str,
+  line: Line,
+  choices: [Text],
+  width: F64 = map_width,
+) -> Text? {
+  // In the usual window her pen is too fine to tell a 3 from a 9.
+  tab.resize(1920, 1200, pixel_ratio: 2.0)
+  wait(frame)
+  zoom = tab.bounding_box(css(canvas)).width.round() / width
+  fitting = choices.filter(words => handwriting.pen_marks(words).all(mark => {
+    spot = line.middle
+      .ahead(line.tilt, mark.x * line.size)
+      .ahead(line.tilt + pi / 2.0, mark.y * line.size)
+    color = tab.color_at(css(canvas), spot.x * zoom, spot.y * zoom)
+    color.a > 128 and color.g < 170
+  }))
+
+  tab.resize(1280, 800)
+  wait(frame)
+  fitting.max_by(words => handwriting.pen_marks(words).size)
+}
+
+pub fn centimetres_up_to(most: Size) -> List<Text> { List.filled_by(most + 1, n => "{n} cm") }
 
 pub fn point_at_map(tab: BrowserTab, spot: Point) {
   pixel = on_screen(tab, spot)

@@ -2,7 +2,10 @@ import test_tabs { css, wait }
 import ./drawing/felt
 import ./drawing/lane
 import ./drawing/wave
-import ./helpers { hurry_to_july, map_color, open_paused, play_for, shows, text_of }
+import ./helpers {
+  Line, centimetres_up_to, hurry_to, hurry_to_july, map_color, open_paused, play_for, read_canvas,
+  shows, text_of,
+}
 import ./rules/rides
 import ./rules/tides
 
@@ -98,5 +101,25 @@ test "a gallop shows where the last ride ended, and not where the next one will"
   for (tide, is_shown) in [(13, true), (14, false)] {
     far_end = course.at(F64(rides.ride_on(tide).distance))
     expect shows(tab, "#action", felt.yellow, far_end) == is_shown
+  }
+}
+
+test "the wave's label counts down as the forecast said it would" {
+  set_time_limit(120s)
+  (tide, outlook, at_5_km, at_10_km) = each(
+    (0, "152 cm tall. No wind. It will lose 9.0 cm", "107 cm", "62 cm"),
+    (6, "161 cm tall. Headwind. It will lose 9.7 cm", "113 cm", "64 cm"),
+    (40, "137 cm tall. Sea breeze behind her. River in flood. It will lose 10.0", "87 cm", "37 cm"),
+  )
+  tab = open_paused()
+  hurry_to(tab, tide)
+  expect text_of(tab, "#outlook").starts_with(outlook)
+  for (pace, time, step, label) in [
+    ("Trot", 750ms, 50.0, at_5_km),
+    ("Stroll", 2s, 100.0, at_10_km),
+  ] {
+    play_for(tab, pace, time)
+    under_her = Line { middle: course.at(step).moved(0.0, 31.0), size: 14.0 }
+    expect read_canvas(tab, "#action", under_her, centimetres_up_to(206)) == label
   }
 }

@@ -1,0 +1,94 @@
+// Each way for a ride to end, as it's drawn.
+import test_tabs { BrowserTab }
+import ./drawing/course
+import ./drawing/felt
+import ./drawing/point { Point }
+import ./drawing/water
+import ./helpers {
+  Line, hurry_to, map_color, open_paused, play_for, read_canvas, shows, skip_tides,
+}
+import ./rules/river
+import ./rules/tides
+
+with test_tabs
+
+const skin = "#ffd2ad"
+
+const cries: List<Text> = [
+  "It's fizzled out!", "Oof. Sand!", "Blown flat!", "Too much flood!", "HOME!",
+]
+
+// Where her face and her board are in each pose, from the spot that she's on.
+table Pose       | face: Point       | board: Point {
+  riding         | Point(5.0, -45.0) | Point(0.0, 0.0)
+  up_to_her_neck | Point(0.0, -15.0) | Point(-30.0, -6.0)
+  sitting        | Point(1.0, -28.0) | Point(-19.0, -25.0)
+  cheering       | Point(0.0, -49.0) | Point(-24.0, -25.0)
+}
+
+fn poses_at(tab: BrowserTab, her: Point) -> List<Pose> {
+  Pose.all.filter(pose => {
+    shows(tab, "#action", skin, her.moved(pose.face.x, pose.face.y))
+      and shows(tab, "#action", felt.yellow, her.moved(pose.board.x, pose.board.y))
+  })
+}
+
+fn cries_at(tab: BrowserTab, her: Point) -> Text? {
+  read_canvas(
+    tab,
+    "#action",
+    Line { middle: her.moved(-13.7, -86.0), size: 19.0, tilt: -0.05 },
+    cries,
+  )
+}
+
+test "she sinks where the ride ends and says why, with the wind or the flood there to be seen" {
+  set_time_limit(120s)
+  (tide, step, cry, is_windy, is_muddy) = each(
+    (0, 147.0, "It's fizzled out!", false, false),
+    (6, 146.0, "Blown flat!", true, false),
+    (40, 117.0, "Too much flood!", false, true),
+  )
+  her = course.at(step)
+  tab = open_paused()
+  hurry_to(tab, tide)
+  play_for(tab, "Trot", 1s)
+  expect poses_at(tab, course.at(87.5)) == [:riding] and poses_at(tab, her) == []
+
+  play_for(tab, "Trot", 500ms)
+  expect poses_at(tab, her) == [:up_to_her_neck]
+  expect cries_at(tab, her) == cry
+  first_gust = Point(1280.0 - 1.5 * 170.0 - 14.0, 340.0 + 200.0 * felt.wobble(20))
+  expect shows(tab, "#action", felt.purple, first_gust) == is_windy
+  river_color = map_color(tab, "#water", her)
+  expect (river_color.r > river_color.b) == is_muddy
+}
+
+test "when she runs aground she sits on sand that's drawn bare, and says so" {
+  set_time_limit(300s)
+  tab = open_paused()
+  hurry_to(tab, 297)
+
+  // Every other tide strands her, one step beyond the end of its ride.
+  for (tide, step) in [(297, 116), (299, 89), (301, 57), (303, 31)] {
+    bank = river.sandbank_at(tides.time_of(tide), river.bend_at(step))
+    her = course.at(F64(step), water.across_for(bank))
+    play_for(tab, "Trot", 250ms * (5_500 + 80 * step).ceil_div(3_000))
+    expect poses_at(tab, her) == [:sitting]
+    expect shows(tab, "#water", felt.sand, her)
+    expect cries_at(tab, her) == "Oof. Sand!"
+    skip_tides(tab, 2)
+  }
+}
+
+test "when she gets home she cheers on her lawn" {
+  set_time_limit(120s)
+  lawn = Point(1084.0, 366.0)
+  tab = open_paused()
+  hurry_to(tab, 118)
+
+  // She jumps for joy, and this catches her as she lands.
+  play_for(tab, "Stroll", 12s)
+  expect poses_at(tab, lawn) == [:cheering]
+  expect cries_at(tab, lawn) == "HOME!"
+}
