@@ -1,14 +1,27 @@
-import test_tabs { BrowserTab, TestColor, css }
+import test_tabs { BoundingBox, BrowserTab, TestColor, css, wait }
 import ./drawing/felt
-import ./helpers { hex, open_paused, play_for, text_of }
+import ./drawing/point { Point }
+import ./helpers {
+  Line, frame, hex, hurry_to, open_paused, play_for, read_canvas, skip_tides, text_of,
+}
+import ./rules/rides { Ride }
 
 with test_tabs
 
-// The color at a slot of the margin, at the depth that stands for `distance` steps.
+// A slot of the margin, at the depth that stands for `distance` steps.
+fn spot_in(box: BoundingBox, slot: F64, slots: Int, distance: Int) -> Point {
+  Point(
+    48.0 + (slot + 0.5) * (box.width - 58.0) / F64(slots),
+    20.0 + (box.height - 58.0) * F64(distance) / 200.0,
+  )
+}
+
 fn color_in(tab: BrowserTab, slot: F64, slots: Int, distance: Int) -> TestColor {
-  box = tab.bounding_box(css("#fringe"))
-  x = 48.0 + (slot + 0.5) * (box.width - 58.0) / F64(slots)
-  tab.color_at(css("#fringe"), x, 20.0 + (box.height - 58.0) * F64(distance) / 200.0)
+  color_at(tab, spot_in(tab.bounding_box(css("#fringe")), slot, slots, distance))
+}
+
+fn color_at(tab: BrowserTab, spot: Point) -> TestColor {
+  tab.color_at(css("#fringe"), spot.x, spot.y)
 }
 
 test "each ride hangs one stroke of its own length and color, the same at any pace" {
@@ -39,4 +52,82 @@ test "the moons appear under the scallops only once she has seen it" {
   expect text_of(tab, "#thought").contains("I've been drawing the MOON!")
   expect hex(color_in(tab, new_moon, 98 + 90, under_the_strokes)) == felt.moon_shadow
   expect hex(color_in(tab, full_moon, 98 + 90, under_the_strokes)) == felt.moonlight
+}
+
+// These are blue, gold, purple, brown and red.
+table color_of(ending: Ending) -> Str {
+  :faded       => "#2f8be0"
+  :aground     => "#e8a91c"
+  :blown_flat  => "#8a63d2"
+  :flooded_out => "#8a5a34"
+  :home        => "#e23d3d"
+}
+
+fn expect_strokes(tab: BrowserTab, ridden: [Ride], slots: Int) {
+  box = tab.bounding_box(css("#fringe"))
+  for slot in 0..slots {
+    root = color_at(tab, spot_in(box, F64(slot), slots, 6))
+    if ridden.get(slot) is some(ride) {
+      tip = color_at(tab, spot_in(box, F64(slot), slots, ride.distance - 2))
+      beyond = color_at(tab, spot_in(box, F64(slot), slots, ride.distance + 2))
+      color = color_of(ride.ending)
+      expect (slot, hex(root), hex(tip), beyond.a < 128) == (slot, color, color, true)
+    } else {
+      expect (slot, root.a) == (slot, 0)
+    }
+  }
+
+  counts = Ending.all.map(ending => "{ridden.count(ride => ride.ending == ending)} {ending.label}")
+  expect tab.texts(css(".key li")) == counts
+}
+
+// Looks under the strokes once a fortnight, which is every 28.53 tides.
+fn moons_from(tab: BrowserTab, first_slot: F64, slots: Int) -> Text {
+  box = tab.bounding_box(css("#fringe"))
+  var moons = "", slot = first_slot
+  while slot < F64(slots) {
+    color = hex(color_at(tab, spot_in(box, slot, slots, 200).moved(0.0, 13.0)))
+    moons.add(
+      if color == felt.moon_shadow { "●" } else if color == felt.moonlight { "○" } else { "-" }
+    )
+    slot += 28.53
+  }
+
+  moons
+}
+
+test "a year's fringe has every ride and every moon, and the next page has only its own" {
+  set_time_limit(300s)
+  tab = open_paused()
+  hurry_to(tab, 704)
+  skip_tides(tab, 1)
+
+  // In this window, each stroke has some pixels to itself.
+  tab.resize(1920, 1200, pixel_ratio: 2.0)
+  wait(frame)
+  first_year = List.filled_by(705, tide => rides.ride_on(tide))
+  for ending in Ending.all { expect first_year.any(ride => ride.ending == ending) }
+  expect_strokes(tab, first_year, 705)
+  expect moons_from(tab, 4.0, 705) == "●○".repeat(12) + "●"
+
+  // These are the slots of 20 March, midsummer and 23 September.
+  box = tab.bounding_box(css("#fringe"))
+  for (slot, is_equinox) in [(150.9, true), (330.0, false), (511.28, true)] {
+    foot = Line { middle: spot_in(box, slot, 705, 200).moved(0.0, 33.0), size: 14.0 }
+    expect (read_canvas(tab, "#fringe", foot, ["equinox"], width: box.width) is not none)
+      == is_equinox
+  }
+
+  tab.click("Turn the page")
+  wait(frame)
+  expect_strokes(tab, [], 90)
+  expect moons_from(tab, 12.2, 90) == "---"
+
+  // Year 1 ended on a new moon, so year 2 begins with a full one, on 7 January.
+  play_for(tab, "Gallop", 5500ms)
+  tab.resize(1920, 1200, pixel_ratio: 2.0)
+  wait(frame)
+  expect_strokes(tab, List.filled_by(77, i => rides.ride_on(705 + i)), 77 + 90)
+  expect moons_from(tab, 12.2, 77 + 90) == "○●○---"
+  expect moons_from(tab, 4.0, 77 + 90) == "------"
 }
