@@ -24,6 +24,19 @@ const lawn = Point(1084.0, 366.0)
 pub data Frame { ride: Ride, beat: Beat, now: Time, seconds: F64, is_blur: Bool }
 
 pub fn draw(pen: Pen, frame: Frame) {
+  // Every frame has its own moment's moon, and its own ride's wind and outcry.
+  claim before sky.draw_moon(_, _, _, phase) { identical(phase, moon.phase(frame.now)) }
+  claim before sky.draw_wind(_, wind, _) { wind == rides.bore_of(frame.ride.tide).wind }
+  claim before draw_speech(_, _, words) {
+    words == remarks.outcry(frame.ride.ending) and frame.beat >= outing.finish(frame.ride)
+  }
+
+  // The label gives the wave's height at the step that she has reached.
+  claim before draw_tag(_, _, height) {
+    spec step = (frame.beat - outing.launch).floor_div(outing.beats_a_step)
+    0 <= step < frame.ride.distance and height == rides.bore_of(frame.ride.tide).height_at(step)
+  }
+
   beat = if frame.is_blur { outing.finish(frame.ride) - 1 } else { frame.beat }
   scene = outing.scene_at(frame.ride, beat)
   her = whereabouts(frame.ride, scene)
@@ -41,8 +54,8 @@ pub fn draw(pen: Pen, frame: Frame) {
   }
 
   if scene.stage == :riding and not frame.is_blur {
-    height = bore.height_at(outing.wave_position(beat).to_int_clamped(0, home))
-    draw_tag(pen, her.moved(0.0, 26.0), "{height} cm")
+    step = (beat - outing.launch) / outing.beats_a_step
+    draw_tag(pen, her.moved(0.0, 26.0), bore.height_at(step))
   }
 }
 
@@ -56,9 +69,9 @@ fn draw_speech(pen: Pen, speaker: Point, words: Str) {
   })
 }
 
-fn draw_tag(pen: Pen, spot: Point, words: Str) {
+fn draw_tag(pen: Pen, spot: Point, height: Int) {
   felt.line(pen, spot.moved(-19.0, 0.0), spot.moved(19.0, 0.0), felt.white, 18.0)
-  felt.write(pen, words, spot.moved(0.0, 5.0), 14.0, color: felt.navy)
+  felt.write(pen, "{height} cm", spot.moved(0.0, 5.0), 14.0, color: felt.navy)
 }
 
 // An outing has its bore's weather from start to finish. Days and nights would flash in a blur, so

@@ -31,6 +31,12 @@ fn part(stage: Stage, beat: Beat, from: Int, to: Int) -> Scene {
 }
 
 pub fn scene_at(ride: Ride, beat: Beat) -> Scene {
+  claim (result.stage == :riding) == (launch <= beat < finish(ride))
+  claim (result.stage == :celebrating) == (ride.distance == home and beat >= finish(ride))
+
+  // Any other ride ends with a sinking, which lasts two seconds or more at a stroll.
+  claim if ride.distance < home and 0 <= beat - finish(ride) < 4_000 { result.stage == :sinking }
+
   ashore = finish(ride) + ending_length
   if beat < arrival { return part(:cycling, beat, 0, arrival) }
   if beat < launch { return part(:waiting, beat, arrival, launch) }
