@@ -10,10 +10,24 @@ pub data Guess { flag: Step, ride: Ride }
 
 pub fn Guess.miss(self) -> Step { (@flag - @ride.distance).abs() }
 
-pub fn Guess.is_hit(self) -> Bool { @miss() <= near_enough }
+pub fn Guess.is_hit(self) -> Bool {
+  claim result == (@ride.distance - 5 <= @flag <= @ride.distance + 5)
+
+  @miss() <= near_enough
+}
 
 // The flags whose rides are over, oldest first.
 pub fn settled(page: Diary) -> List<Guess> {
+  claim every guess in result {
+    page.finished().has(guess.ride) and page.flag_for(guess.ride.tide) == guess.flag
+  }
+
+  claim every ride in page.finished() {
+    if page.flag_for(ride.tide) is some(flag) { result.has(Guess { flag, ride }) }
+  }
+
+  claim result.size == page.finished().count(ride => page.flag_for(ride.tide) is not none)
+
   page.finished().filter_map(ride => page.flag_for(ride.tide).map(flag => Guess { flag, ride }))
 }
 

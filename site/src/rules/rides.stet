@@ -94,6 +94,21 @@ pub fn ride_on(tide: Tide) -> Ride {
   Ride { tide, distance: home, ending: :home }
 }
 
+// The claims above share `carries_her_at` with the code. These go by the forecast's figures alone,
+// and say that someone who does its sum can tell where she'll sink, unless there's sand in the way.
+pub proof fn follows_the_forecast(tide: Tide) {
+  spec bore = bore_of(tide)
+  spec ride = ride_on(tide)
+  claim if bore.wind == :still and bore.flood == 0 { bore.drag() == 90 }
+  claim if bore.wind is :headwind | :gale or bore.flood > 0 { bore.drag() > 90 }
+
+  // Heights are rounded up, so a wave counts as 20 cm until it's down to 19.
+  claim bore.drag() * ride.distance < 100 * (bore.height - 19)
+  claim if ride.ending is not :aground | :home {
+    bore.drag() * (ride.distance + 1) >= 100 * (bore.height - 19)
+  }
+}
+
 // The harvest tide is ridden by the same rules as any other, wherever the floods have left the
 // sand.
 pub proof fn every_year_has_a_ride_home(year: Year) {
