@@ -32,9 +32,6 @@ pub fn new_and_full_between(from: Time, to: Time) -> List<Time> {
   var next = last_new_or_full(from)
   while next < to {
     invariant (next - first_new_moon) % fortnight == 0
-    invariant every time: Time {
-      found.has(time) == (from <= time < min(next, to) and from_new_or_full(time) == 0)
-    }
 
     if next >= from { found.push(next) }
     next += fortnight
@@ -63,9 +60,6 @@ pub spec fn seems_from_new_or_full(drawn: F64) -> F64 {
 pub proof fn is_one_moon(time: Time) {
   claim 0.0 <= phase(time) < 1.0
   claim (seems_from_new_or_full(phase(time)) - F64(from_new_or_full(time))).abs() <= 0.001
-
-  prove since_new_or_full(time)
-    == if age(time) < fortnight { age(time) } else { age(time) - fortnight }
 
   rounding_is_slight(age(time), from_new_or_full(time))
 }

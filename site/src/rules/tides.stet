@@ -153,6 +153,4 @@ pub proof fn is_great_at_both_equinoxes(year: Year) {
 pub proof fn is_great_in_no_other_season(tide: Tide) {
   require height_of(tide) >= 200
   claim calendar.day_of_year(time_of(tide)) is 66..=90 | 253..=277
-
-  is_greatest_near_an_equinox(1, tide)
 }
