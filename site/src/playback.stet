@@ -94,13 +94,17 @@ pub fn skip_ahead() {
 }
 
 pub fn turn_page() {
-  claim identical(@page, old @page) or (old @page).is_over() and @page.year == old @page.year + 1
+  claim if (old @page).is_over() and old @page.year < calendar.last_year {
+    @page.year == old @page.year + 1 and identical(@page, Diary(@page.year))
+  } else {
+    identical(@page, old @page)
+  }
 
   @page.turn_page()
 }
 
 pub fn plant_flag(step: Step) {
-  claim diary.carries_on(old @page, @page)
+  claim diary.only_flags_the_next(old @page, @page)
   claim if @page.next_tide() is some(tide) { @page.flag_for(tide) == step }
 
   @page.plant_flag(step)

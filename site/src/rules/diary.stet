@@ -24,7 +24,7 @@ spec fn has_begun(page: Diary, tide: Tide) -> Bool {
 }
 
 // It's the same year, time hasn't gone back, and each ride that had begun has the flag that it had.
-pub spec fn carries_on(was: Diary, now: Diary) -> Bool {
+spec fn carries_on(was: Diary, now: Diary) -> Bool {
   now.year == was.year and now.played >= was.played and every tide: Tide {
     if has_begun(was, tide) { now.flag_for(tide) == was.flag_for(tide) }
   }
@@ -33,6 +33,13 @@ pub spec fn carries_on(was: Diary, now: Diary) -> Bool {
 // Nothing has happened but the passing of time.
 pub spec fn only_plays_on(was: Diary, now: Diary) -> Bool {
   identical(now, Diary { ..was, played: now.played }) and now.played >= was.played
+}
+
+// Nothing has changed but the flag for the next bore.
+pub spec fn only_flags_the_next(was: Diary, now: Diary) -> Bool {
+  identical(now, Diary { ..was, flags: now.flags }) and every tide: Tide {
+    tide == was.next_tide() or now.flag_for(tide) == was.flag_for(tide)
+  }
 }
 
 fn nth_ride(year: Year, index: Int) -> Ride {
@@ -151,11 +158,7 @@ pub fn Diary.plant_flag(edit self, step: Step) {
     }
   }
 
-  claim every tide: Tide {
-    tide == @next_tide() or @flag_for(tide) == (old self).flag_for(tide)
-  }
-
-  claim identical(self, Diary { ..old self, flags: @flags })
+  claim only_flags_the_next(old self, self)
 
   tide = @next_tide() else return
   @flags[tide] = step
