@@ -1,16 +1,11 @@
-import test_tabs { BrowserTab }
+import test_tabs
 import ./drawing/course
-import ./drawing/felt
 import ./drawing/point { Point }
-import ./helpers { click_map, open_paused, play_for, shows, text_of }
+import ./helpers { click_map, has_flagpole, open_paused, play_for, text_of }
 
 with test_tabs
 
 const no_flag = "Where will she sink? Click the river to plant a flag, or slide one."
-
-fn has_flagpole(tab: BrowserTab, step: F64) -> Bool {
-  shows(tab, "#markers", felt.brown, course.at(step).moved(0.0, -15.0))
-}
 
 test "the forecast gives the next bore's time and height, and what it's up against" {
   tab = open_paused()

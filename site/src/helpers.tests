@@ -1,6 +1,7 @@
 import math { pi }
 import test_tabs { TestColor, BrowserTab, css, open_blank_tab, wait }
 import ./drawing/course { map_width }
+import ./drawing/felt
 import ./drawing/point { Point }
 import ./lettering/handwriting
 import ./rules/calendar { clock_text, date_text }
@@ -52,6 +53,10 @@ pub fn shows(tab: BrowserTab, layer: Str, color: Str, spot: Point) -> Bool {
   [(0.0, 0.0), (-2.0, 0.0), (2.0, 0.0), (0.0, -2.0), (0.0, 2.0)].any(((right, down)) => {
     hex(map_color(tab, layer, spot.moved(right, down))) == color
   })
+}
+
+pub fn has_flagpole(tab: BrowserTab, step: F64) -> Bool {
+  shows(tab, "#markers", felt.brown, course.at(step).moved(0.0, -15.0))
 }
 
 // Where some words are written on a canvas: the middle of their line, and their size and slope.

@@ -3,8 +3,8 @@ import ./drawing/felt
 import ./drawing/lane
 import ./drawing/wave
 import ./helpers {
-  Line, centimetres_up_to, hurry_to, hurry_to_july, map_color, open_paused, play_for, read_canvas,
-  shows, text_of,
+  Line, centimetres_up_to, has_flagpole, hurry_to, hurry_to_july, map_color, open_paused, play_for,
+  read_canvas, shows, text_of,
 }
 import ./rules/rides
 import ./rules/tides
@@ -122,4 +122,32 @@ test "the wave's label counts down as the forecast said it would" {
     under_her = Line { middle: course.at(step).moved(0.0, 31.0), size: 14.0 }
     expect read_canvas(tab, "#action", under_her, centimetres_up_to(206)) == label
   }
+}
+
+test "a canter draws a ride on the river that she rode, at each end of a flood" {
+  set_time_limit(120s)
+  (tide, ending, is_muddy) = each((39, "faded", false), (53, "flooded out", true))
+  tab = open_paused()
+  hurry_to(tab, tide)
+  tab.click("Canter")
+  wait(500ms)
+  expect text_of(tab, "article:first-of-type .ending").starts_with(ending)
+  expect shows(tab, "#action", felt.yellow, course.at(F64(rides.ride_on(tide).distance)))
+  river_color = map_color(tab, "#water", course.at(100.0))
+  expect (river_color.r > river_color.b) == is_muddy
+}
+
+test "a canter draws a ride beside its own flag, and not the next ride's" {
+  tab = open_paused()
+  tab.type("Flag", "50")
+  tab.click("Next tide")
+  tab.type("Flag", "100")
+
+  // She has set off on the second ride, but the first is still the one that's drawn.
+  tab.set_frame_rate(10)
+  wait(500ms)
+  tab.click("Canter")
+  wait(200ms)
+  expect tab.value("Flag") == "0" and shows(tab, "#action", felt.yellow, course.at(147.0))
+  expect has_flagpole(tab, 50.0) and not has_flagpole(tab, 100.0)
 }
