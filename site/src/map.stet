@@ -13,27 +13,25 @@ import ./margin
 import ./playback
 import ./rules/calendar
 import ./rules/outing
+import ./rules/picture
 import ./rules/river { Bend, Step }
 
 var hovered: Step? = none
 
 live month = calendar.month_at(playback.now)
 
-// A blur shows the latest ride that's over, so it never gives away one that can still be flagged.
-live blurred_ride = if playback.is_blur { playback.page.finished().last() } else { none }
+live pictured = picture.of(playback.page, playback.is_blur)
 
 live frame = Frame {
-  ride: @blurred_ride else playback.ride,
+  ride: @pictured.ride,
   beat: playback.page.beat(),
   now: playback.now,
   seconds: playback.seconds,
-  is_blur: @blurred_ride is not none,
+  is_blur: @pictured.is_blur,
 }
 
-live has_set_off = playback.next_tide != playback.ride.tide
-
 live marked = Markers {
-  ridden: if @has_set_off { playback.page.flag_for(playback.ride.tide) } else { none },
+  ridden: @pictured.flag,
   waiting: playback.next_flag,
   hovered: if playback.next_tide is none { none } else { @hovered },
   recalled: margin.picked?.distance,
@@ -98,7 +96,7 @@ pub view RiverMap() {
         on.pointerleave={@hovered = none}
         on.click={if step_under(event) is some(step) { playback.plant_flag(step) }}
         role="presentation"
-        on.mount={await keep_layer(element, () => playback.tide_time, water.draw)}
+        on.mount={await keep_layer(element, () => @pictured.river_time, water.draw)}
       ></canvas>
       for bend in Bend.all { <BendName bend={bend}/> }
       <canvas

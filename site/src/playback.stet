@@ -2,7 +2,6 @@
 import ./rules/calendar { Year }
 import ./rules/diary { Diary }
 import ./rules/river { Step }
-import ./rules/tides
 
 pub table Pace | label: Str | beats_a_millisecond: Int | meaning: Str {
   dawdle       | "Dawdle"   | 1                        | "A tide in 36 seconds"
@@ -34,8 +33,7 @@ pub var seconds = 0.0
 pub live year = @page.year
 pub live ride_count = @page.finished_count()
 pub live now = @page.now()
-pub live ride = @page.current()
-pub live tide_time = tides.time_of(@ride.tide)
+live ride = @page.current()
 pub live next_tide = @page.next_tide()
 pub live next_flag = if @next_tide is some(tide) { @page.flag_for(tide) } else { none }
 pub live is_year_over = @page.is_over()

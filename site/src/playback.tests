@@ -3,6 +3,7 @@ import test_tabs { css, wait }
 import ./helpers { frame, open_paused, text_of }
 import ./rules/calendar { clock_text, date_text }
 import ./rules/rides
+import ./rules/tides
 
 with test_tabs
 

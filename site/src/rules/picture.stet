@@ -1,0 +1,44 @@
+// Which ride the map shows, and the river and the flag that go with it.
+import ./calendar { Time }
+import ./diary { Diary }
+import ./floods
+import ./rides { Ride }
+import ./river { Step }
+import ./tides
+
+// The river is drawn as it was at `river_time`. `flag` is the one that's labeled "this ride".
+pub data Picture { ride: Ride, is_blur: Bool, river_time: Time, flag: Step? }
+
+// When the tides go by too fast to follow, the map is a blur of the rides that are over.
+pub fn of(page: Diary, is_too_fast: Bool) -> Picture {
+  claim result.is_blur == (is_too_fast and page.finished().size > 0)
+  claim if not result.is_blur { result.ride == page.current() }
+
+  // A blur shows the latest ride that's over, so it never gives away one that can still be flagged.
+  claim if result.is_blur {
+    page.finished().last() == result.ride and page.next_tide() != result.ride.tide
+  }
+
+  // At any pace, the river has the flood and the sand that she met.
+  spec bore = rides.bore_of(result.ride.tide)
+  claim floods.rise_at(result.river_time) == bore.flood
+  claim every step: Step {
+    river.bare_sand(result.river_time, step) == river.bare_sand(bore.time, step)
+  }
+
+  // Once she has set off, she's shown with the flag that her ride settles.
+  claim if page.next_tide() == result.ride.tide {
+    result.flag is none
+  } else {
+    result.flag == page.flag_for(result.ride.tide)
+  }
+
+  blurred = if is_too_fast { page.finished().last() } else { none }
+  tide = page.current().tide
+  Picture {
+    ride: blurred else page.current(),
+    is_blur: blurred is not none,
+    river_time: tides.time_of(tide),
+    flag: if page.next_tide() == tide { none } else { page.flag_for(tide) },
+  }
+}
