@@ -34,11 +34,11 @@ pub fn of(page: Diary, is_too_fast: Bool) -> Picture {
   }
 
   blurred = if is_too_fast { page.finished().last() } else { none }
-  tide = page.current().tide
+  ride = blurred else page.current()
   Picture {
-    ride: blurred else page.current(),
+    ride,
     is_blur: blurred is not none,
-    river_time: tides.time_of(tide),
-    flag: if page.next_tide() == tide { none } else { page.flag_for(tide) },
+    river_time: tides.time_of(ride.tide),
+    flag: if page.next_tide() == ride.tide { none } else { page.flag_for(ride.tide) },
   }
 }
