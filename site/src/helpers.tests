@@ -20,6 +20,13 @@ pub fn open_paused() -> BrowserTab {
   tab
 }
 
+pub fn open_phone() -> BrowserTab {
+  tab = open_paused()
+  tab.resize(390, 800)
+  wait(frame)
+  tab
+}
+
 pub fn play_for(tab: BrowserTab, pace: Str, time: Duration) {
   tab.click(pace)
   wait(time)

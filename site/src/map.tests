@@ -61,20 +61,6 @@ test "at a gallop the moon stands over the valley, and goes through a quarter ea
   }
 }
 
-test "on a phone the page fits, and the map follows her unless a bend is being peeked at" {
-  tab = open_paused()
-  tab.resize(390, 800)
-  expect not tab.overflows_horizontally(css("html"))
-  play_for(tab, "Trot", 1s)
-  map = tab.bounding_box(css(".map"))
-  expect (map.x + course.at(87.5).x * map.width / map_width).is_near(195.0, 10.0)
-
-  tab.click("Stroll")
-  tab.press_in("Eel Corner", "enter")
-  wait(1s)
-  expect tab.bounding_box(css(".map")).x == map.x
-}
-
 test "the headwind that blows a wave flat can be seen, even at a canter" {
   tab = open_paused()
   tab.click("Canter")

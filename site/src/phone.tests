@@ -1,0 +1,66 @@
+// On a narrow screen only part of the map shows, and it has to be the part where things happen.
+import test_tabs { BrowserTab, css, wait }
+import ./drawing/course { map_width }
+import ./drawing/lane
+import ./drawing/point { Point }
+import ./helpers { click_map, frame, open_paused, open_phone, play_for }
+
+with test_tabs
+
+const blurred_moon = Point(600.0, 54.0)
+
+// Whether a spot on the map shows, with room for her or the moon on each side.
+fn is_in_view(tab: BrowserTab, spot: Point) -> Bool {
+  (map, window) = (tab.bounding_box(css(".map")), tab.bounding_box(css(".map-window")))
+  25.0 <= map.x + spot.x * map.width / map_width - window.x <= window.width - 25.0
+}
+
+test "on a phone the page fits, and the map follows her unless a bend is being peeked at" {
+  tab = open_phone()
+  expect not tab.overflows_horizontally(css("html"))
+  play_for(tab, "Trot", 1s)
+  map = tab.bounding_box(css(".map"))
+  expect (map.x + course.at(87.5).x * map.width / map_width).is_near(195.0, 10.0)
+
+  tab.click("Stroll")
+  tab.press_in("Eel Corner", "enter")
+  wait(1s)
+  expect tab.bounding_box(css(".map")).x == map.x
+}
+
+test "after a touch the map holds still, and then catches up with her" {
+  tab = open_phone()
+  play_for(tab, "Trot", 1500ms)
+  click_map(tab, course.at(150.0))
+  tab.click("Next tide")
+  wait(4s)
+  expect not is_in_view(tab, lane.slipway)
+  wait(2s)
+  expect is_in_view(tab, lane.slipway)
+}
+
+test "a canter shows the moon, and pausing it shows her" {
+  tab = open_phone()
+  tab.click("Canter")
+  wait(750ms)
+  saw_moon = is_in_view(tab, blurred_moon)
+  tab.click("Pause")
+  wait(frame)
+  expect (saw_moon, is_in_view(tab, course.at(153.0))) == (true, true)
+}
+
+test "she stays in view when the phone is turned upright" {
+  tab = open_paused()
+  tab.resize(800, 390)
+  play_for(tab, "Trot", 1500ms)
+  tab.resize(390, 800)
+  wait(frame)
+  expect is_in_view(tab, course.at(147.0))
+}
+
+test "a paused map stays wherever it's scrolled to" {
+  tab = open_phone()
+  tab.scroll_by(css(".map-window"), 400.0, 0.0)
+  wait(10s)
+  expect is_in_view(tab, course.garden) and not is_in_view(tab, lane.slipway)
+}
