@@ -1,9 +1,14 @@
 // On a narrow screen only part of the map shows, and it has to be the part where things happen.
+import random
 import test_tabs { BrowserTab, css, wait }
+import ./drawing/action
 import ./drawing/course { map_width }
 import ./drawing/lane
 import ./drawing/point { Point }
 import ./helpers { click_map, frame, open_paused, open_phone, play_for }
+import ./playback { Pace }
+import ./rules/diary { Diary }
+import ./rules/outing
 
 with test_tabs
 
@@ -63,4 +68,44 @@ test "a paused map stays wherever it's scrolled to" {
   tab.scroll_by(css(".map-window"), 400.0, 0.0)
   wait(10s)
   expect is_in_view(tab, course.garden) and not is_in_view(tab, lane.slipway)
+}
+
+test "whatever is pressed, the map shows her or the blur's moon unless it has just been touched" {
+  set_time_limit(300s)
+  var dice = random.new(each(1, 2))
+  tab = open_phone()
+  var page = Diary(1), pace = Pace.stroll, is_running = false
+  var frames_held = 0
+  for _ in 0..100 {
+    match dice.below(30) {
+      0 => {
+        tab.tap(css(".map-window"))
+        frames_held = 21
+      }
+      1..=3 => tab.resize([320, 390, 600, 800][dice.below(4)], 800)
+      4..=7 => {
+        tab.click("Next tide")
+        page.skip_ahead()
+      }
+      8..=11 => {
+        pace = Pace.all[dice.below(5)]
+        tab.click(pace.label)
+        is_running = true
+      }
+      12..=19 if is_running => {
+        tab.click("Pause")
+        is_running = false
+      }
+      else => {}
+    }
+
+    wait(frame)
+    if is_running { page.play(250 * pace.beats_a_millisecond) }
+    frames_held -= 1
+    if frames_held > 0 { continue }
+
+    is_blur = is_running and pace is :canter | :gallop and page.finished_count() > 0
+    her = action.whereabouts(page.current(), outing.scene_at(page.current(), page.beat()))
+    expect is_in_view(tab, if is_blur { blurred_moon } else { her })
+  }
 }
