@@ -12,7 +12,6 @@ import ./drawing/water
 import ./margin
 import ./playback
 import ./rules/calendar
-import ./rules/outing
 import ./rules/picture
 import ./rules/river { Bend, Step }
 
@@ -60,19 +59,19 @@ action hold_still() {
   await sleep(5s)
 }
 
-// On a narrow screen the map scrolls sideways, and keeps her in view.
+// On a narrow screen the map scrolls sideways, and keeps her in view. It only goes to each place
+// once, so that it can be scrolled away while she stands still.
 fn follow_her(window_on_map: HTMLElement) {
-  var followed: Point? = none
+  var scrolled_to: F64? = none
   loop {
     _ = await Window.next_frame()
-    her = action.whereabouts(@frame.ride, outing.scene_at(@frame.ride, @frame.beat))
     is_peeking = window_on_map.query_selector("[aria-expanded=true]") is not none
-    if followed != her and not (hold_still.running or is_peeking or playback.is_blur) {
-      middle = her.x / map_width * F64(window_on_map.scroll_width)
-      window_on_map.scroll_left = middle - F64(window_on_map.client_width) / 2.0
-    }
+    if hold_still.running or is_peeking { continue }
 
-    followed = her
+    middle = action.focus_of(@frame).x / map_width * F64(window_on_map.scroll_width)
+    left = middle - F64(window_on_map.client_width) / 2.0
+    if scrolled_to != left { window_on_map.scroll_left = left }
+    scrolled_to = left
   }
 }
 

@@ -18,6 +18,7 @@ import ./water
 import ./wave
 
 const lawn = Point(1084.0, 366.0)
+const top_of_the_sky = Point(course.map_width / 2.0, 54.0)
 
 // `seconds` is real time, for fidgets that shouldn't speed up with the calendar. In a blur the
 // tides go by too fast to follow, so each is shown only at the far end of its ride.
@@ -78,7 +79,7 @@ fn draw_tag(pen: Pen, spot: Point, height: Int) {
 // the moon has the sky to itself then.
 fn draw_sky(pen: Pen, frame: Frame, bore: Bore) {
   if frame.is_blur {
-    sky.draw_moon(pen, Point(course.map_width / 2.0, 54.0), 36.0, moon.phase(frame.now))
+    sky.draw_moon(pen, top_of_the_sky, 36.0, moon.phase(frame.now))
   } else {
     sky.draw_day_and_night(pen, frame.now)
     sky.draw_clouds(pen, weather.sky_at(bore.time), frame.seconds)
@@ -97,6 +98,12 @@ fn draw_driftwood(pen: Pen, seconds: F64) {
       },
     )
   }
+}
+
+// Where to look. In a blur she jumps about too fast to follow, so that's the moon over the valley.
+pub fn focus_of(frame: Frame) -> Point {
+  if frame.is_blur { return top_of_the_sky }
+  whereabouts(frame.ride, outing.scene_at(frame.ride, frame.beat))
 }
 
 pub fn whereabouts(ride: Ride, scene: Scene) -> Point {
