@@ -1,7 +1,7 @@
 import test_tabs { css, wait }
 import ./drawing/course
 import ./drawing/felt
-import ./helpers { frame, open_paused, play_for, shows, text_of }
+import ./helpers { frame, hurry_to, open_paused, open_phone, play_for, shows, skip_tides, text_of }
 
 with test_tabs
 
@@ -45,4 +45,26 @@ test "the arrow keys walk along the fringe, and stop at its ends" {
 
   tab.press("tab")
   expect text_of(tab, ".notebook h2") == "My notebook"
+}
+
+test "scrolling the page with a finger on the margin doesn't open an old entry" {
+  tab = open_phone()
+  play_for(tab, "Gallop", 3s)
+  tab.finger_down(css("#fringe"), 80.0, 100.0)
+  tab.finger_move(css("#fringe"), 80.0, 20.0)
+  tab.finger_up()
+  expect text_of(tab, ".notebook h2") == "My notebook"
+}
+
+test "a stroke that was picked on one page picks nothing on the next" {
+  set_time_limit(300s)
+  tab = open_paused()
+  hurry_to(tab, 704)
+  skip_tides(tab, 1)
+  tab.point_at(css("#fringe"), 60.0, 40.0)
+  expect text_of(tab, ".notebook h2") == "Looking back"
+  tab.press_in("Turn the page", "enter")
+  skip_tides(tab, 9)
+  expect text_of(tab, ".notebook h2") == "My notebook"
+  expect tab.attribute(css("#fringe"), "aria-valuenow") == "0"
 }
