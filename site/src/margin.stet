@@ -17,6 +17,9 @@ pub live picked = if @cursor is some(position) {
   none
 }
 
+// The cursor never waits on an empty slot, where it would pick a ride that's still to come.
+tested claim (@cursor is none) == (@picked is none)
+
 live insight = insights.after(tides.first_of(playback.year) + playback.ride_count)
 
 fn fitted_to(width: F64, height: F64) -> Fringe {

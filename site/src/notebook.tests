@@ -1,7 +1,9 @@
+import random
 import test_tabs { css, wait }
 import ./drawing/course
 import ./drawing/felt
 import ./helpers { frame, hurry_to, open_paused, open_phone, play_for, shows, skip_tides, text_of }
+import ./rules/rides
 
 with test_tabs
 
@@ -67,4 +69,48 @@ test "a stroke that was picked on one page picks nothing on the next" {
   skip_tides(tab, 9)
   expect text_of(tab, ".notebook h2") == "My notebook"
   expect tab.attribute(css("#fringe"), "aria-valuenow") == "0"
+}
+
+test "whatever a finger does, the notebook only looks back from a tap until a tap elsewhere" {
+  set_time_limit(120s)
+  var dice = random.new(1)
+  tab = open_phone()
+  play_for(tab, "Gallop", 1s)
+  strokes = css("#fringe")
+  pitch = (tab.bounding_box(strokes).width - 58.0) / 104.0
+  var tapped: Int? = none
+  for _ in 0..40 {
+    slot = dice.below(18)
+    x = 48.0 + (F64(slot) + 0.5) * pitch
+    match dice.below(4) {
+      0 => {
+        tab.tap(css("#thought"))
+        tapped = none
+      }
+      1 => {
+        tab.finger_down(strokes, x, 70.0)
+        tab.finger_up()
+        tapped = if slot < 14 { slot } else { none }
+      }
+      2 => {
+        (right, down) = [(0.0, -60.0), (0.0, 60.0), (60.0, 0.0)][dice.below(3)]
+        tab.finger_down(strokes, x, 70.0)
+        tab.finger_move(strokes, x + right, 70.0 + down)
+        tab.finger_up()
+      }
+      else => {
+        tab.finger_down(strokes, x, 70.0)
+        tab.finger_move(strokes, x + 4.0, 70.0)
+        tab.cancel_touch()
+      }
+    }
+
+    wait(500ms)
+    if tapped is some(tide) {
+      expect text_of(tab, ".notebook h2, article strong")
+        == "Looking back | {distance_text(rides.ride_on(tide).distance)}"
+    } else {
+      expect text_of(tab, ".notebook h2") == "My notebook" and tab.count(css("article")) == 6
+    }
+  }
 }
