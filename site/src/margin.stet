@@ -22,6 +22,12 @@ tested claim (@cursor is none) == (@picked is none)
 
 live insight = insights.after(tides.first_of(playback.year) + playback.ride_count)
 
+task start_afresh {
+  restart on playback.year
+
+  @cursor = none
+}
+
 fn fitted_to(width: F64, height: F64) -> Fringe {
   Fringe { year: playback.year, ride_count: playback.ride_count, width, height }
 }
@@ -67,7 +73,8 @@ pub view Margin() {
         aria-valuetext={@picked.map(ride => remarks.summary(ride)) else "no ride picked"}
         aria-label="A fringe of {playback.ride_count.with_noun("stroke", "strokes")}. The arrow keys look back."
         tabindex="0"
-        on.pointermove={pick(event)}
+        // A finger that moves is scrolling. One that taps gives the focus, so a blur lets go.
+        on.pointermove={if not event.touch { pick(event) }}
         on.click={pick(event)}
         on.pointerleave={if not event.touch { @cursor = none }}
         on.blur={@cursor = none}
