@@ -1,6 +1,7 @@
 // How far she gets. A ride depends on nothing but the number of its tide.
-import ./calendar { Time, Year }
+import ./calendar { Time, Year, day }
 import ./floods
+import ./moon
 import ./river { Step, home }
 import ./tides { Tide }
 import ./weather { Wind }
@@ -16,6 +17,9 @@ pub data Bore { time: Time, height: Int, wind: Wind, flood: Int }
   where 40 <= height <= 206 and 0 <= flood <= 140
 
 pub fn bore_of(tide: Tide) -> Bore {
+  // What's proved of the tides is true of the wave that she rides.
+  claim result.time == tides.time_of(tide) and result.height == tides.height_of(tide)
+
   time = tides.time_of(tide)
   Bore {
     time,
@@ -107,6 +111,14 @@ pub proof fn follows_the_forecast(tide: Tide) {
   claim if ride.ending is not :aground | :home {
     bore.drag() * (ride.distance + 1) >= 100 * (bore.height - 19)
   }
+}
+
+// No weather or sand can hide the fringe's scallops. A ride within two days of a new or full moon
+// is over 6 km, and one within half a day of a half moon is under 5.
+pub proof fn draws_the_moon(tide: Tide) {
+  spec astray = moon.from_new_or_full(tides.time_of(tide))
+  claim if astray <= 2 * day { ride_on(tide).distance > 60 }
+  claim if astray >= (moon.fortnight - day) / 2 { ride_on(tide).distance < 50 }
 }
 
 // The harvest tide is ridden by the same rules as any other, wherever the floods have left the
