@@ -37,6 +37,10 @@ pub fn Peek.advice(self) -> Text {
     none => result.ends_with("so it won't stop her.")
   }
 
+  spec sand_at = "The sandbank at {distance_text(@crest())}"
+  claim if @cover() < 0 { result.starts_with("{sand_at} stands {-@cover()} cm bare.") }
+  claim if @cover() > 0 { result.starts_with("{sand_at} is {@cover()} cm under,") }
+
   cover = @cover()
   bank = "The sandbank at {distance_text(@crest())}"
   if @wave_needed() is some(height) {

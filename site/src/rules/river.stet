@@ -73,7 +73,13 @@ pub fn level_at(time: Time) -> Int {
   (from_driest - 30).clamp(0, 120) / 2 + floods.rise_at(time)
 }
 
-pub fn pool_depth(time: Time, bend: Bend) -> Int { bend.pool + level_at(time) }
+pub fn pool_depth(time: Time, bend: Bend) -> Int {
+  // The pool and the sandbank are under the same water, which a flood deepens.
+  claim result - bend.pool == cover(time, bend) + sandbank_at(time, bend).top
+  claim result >= bend.pool + floods.rise_at(time)
+
+  bend.pool + level_at(time)
+}
 
 // How much water covers the top of a bend's sandbank. It's negative if the sand is bare.
 pub fn cover(time: Time, bend: Bend) -> Int { level_at(time) - sandbank_at(time, bend).top }
