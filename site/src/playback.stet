@@ -1,6 +1,7 @@
 // The state of the calendar: where it has got to, and how fast it's going.
 import ./rules/calendar { Year }
 import ./rules/diary { Diary }
+import ./rules/outing
 import ./rules/river { Step }
 
 pub table Pace | label: Str | beats_a_millisecond: Int | meaning: Str {
@@ -59,6 +60,12 @@ task run_calendar {
 fn play(beats: Size) {
   claim diary.only_plays_on(old @page, @page)
 
+  // However long a frame is, a hurried calendar doesn't run past the first ride home.
+  spec is_fast = (old @pace).beats_a_millisecond > Pace.stroll.beats_a_millisecond
+  claim if is_fast and diary.has_headed_home(@page) and not diary.has_headed_home(old @page) {
+    @is_lingering and @page.beat() == outing.launch and @page.current().ending == :home
+  }
+
   is_hurried = @pace is :trot | :canter | :gallop
   if is_hurried and @page.beats_to_homecoming() is some(to_go) and to_go <= beats {
     @page.play(to_go)
@@ -85,7 +92,7 @@ pub fn set_pace(chosen: Pace) {
 }
 
 pub fn skip_ahead() {
-  claim diary.only_plays_on(old @page, @page)
+  claim diary.only_plays_on(old @page, @page) and diary.stops_at_next_wait(old @page, @page)
 
   @page.skip_ahead()
   @is_lingering = false

@@ -35,6 +35,19 @@ pub spec fn only_plays_on(was: Diary, now: Diary) -> Bool {
   identical(now, Diary { ..was, played: now.played }) and now.played >= was.played
 }
 
+// Time has gone on to her next arrival at the slipway, or else to the end of the year.
+pub spec fn stops_at_next_wait(was: Diary, now: Diary) -> Bool {
+  now.played <= was.played + outing.length
+    and (now.is_over() or (now.beat() == outing.arrival and now.played > was.played))
+}
+
+// She has set off on one of the year's rides home.
+pub spec fn has_headed_home(page: Diary) -> Bool {
+  any i in 0..page.plan.size {
+    page.plan[i].ending == :home and i * outing.length + outing.launch <= page.played
+  }
+}
+
 // Nothing has changed but the flag for the next bore.
 pub spec fn only_flags_the_next(was: Diary, now: Diary) -> Bool {
   identical(now, Diary { ..was, flags: now.flags }) and every tide: Tide {
@@ -79,6 +92,13 @@ pub fn Diary.current(self) -> Ride {
 
 // An outing can spill over New Year, and her watch then waits at the edge of the page.
 pub fn Diary.now(self) -> Time {
+  claim 0 <= result - calendar.new_year(@year) < 365 * calendar.day
+
+  // It agrees with the tide table about which bore is next.
+  spec since_bore = result - tides.time_of(@current().tide)
+  claim if @beat() <= outing.launch { -tides.interval < since_bore <= 0 }
+  claim if @beat() >= outing.launch { 0 <= since_bore < tides.interval }
+
   first = calendar.new_year(@year)
   outing.time_at(@current(), @beat()).clamp(first, first + calendar.year_length - 1)
 }
@@ -125,9 +145,7 @@ pub fn Diary.next_tide(self) -> Tide? {
 
 // Skips to the next time that she arrives at the slipway.
 pub fn Diary.skip_ahead(edit self) {
-  claim only_plays_on(old self, self)
-  claim @is_over() or @beat() == outing.arrival
-  claim @is_over() or old @played < @played <= old @played + outing.length
+  claim only_plays_on(old self, self) and stops_at_next_wait(old self, self)
 
   @play(outing.length - (@beat() - outing.arrival).floor_mod(outing.length))
 }
@@ -138,6 +156,15 @@ pub fn Diary.beats_to_homecoming(self) -> Size? {
   claim if result is some(beats) {
     (@played + beats) % outing.length == outing.launch
       and @plan.get((@played + beats) / outing.length)?.ending == :home
+  }
+
+  // No ride home comes sooner.
+  claim if not has_headed_home(self) {
+    every i in 0..@plan.size {
+      if @plan[i].ending == :home {
+        result is some(beats) and @played + beats <= i * outing.length + outing.launch
+      }
+    }
   }
 
   first = try @plan.find_where(ride => ride.ending == :home)
