@@ -1,4 +1,5 @@
 import widgets/tooltips { Tooltips }
+import ./book
 import ./controls { Controls }
 import ./forecast { Forecast, YearEnd }
 import ./lettering/handwriting
@@ -10,14 +11,18 @@ import ./rules/calendar { clock_text, date_text }
 import ./rules/diary { Diary }
 import ./rules/rides
 
-// Every handler and task has to change the diary through playback's functions, which have claims.
-claim never uses Diary.new except [playback.first_page, playback.turn_page]
-claim never uses Diary.play except [playback.play, playback.skip_ahead]
-claim never uses Diary.plant_flag except [playback.plant_flag]
+// Every handler and task has to change the diary through book's functions, which have claims.
+claim never uses Diary.new except [book.first_page, book.turn_page]
+claim never uses Diary.play except [book.play, book.skip_ahead]
+claim never uses Diary.plant_flag except [book.plant_flag]
+
+// Time only passes by playback's rules.
+claim never uses book.play except [playback.play]
+claim never uses book.skip_ahead except [playback.skip_ahead]
 
 // Only the river and the slider plant flags, and only the button at the year's end turns the page.
-claim never uses playback.plant_flag except [RiverMap, Forecast]
-claim never uses playback.turn_page except [YearEnd]
+claim never uses book.plant_flag except [RiverMap, Forecast]
+claim never uses book.turn_page except [YearEnd]
 
 task learn_to_write { handwriting.install() }
 

@@ -3,6 +3,7 @@ import browser
 import icons { Icon }
 import widgets/floating { Placement }
 import widgets/menus { Popover }
+import ./book
 import ./drawing/course { map_height, map_width }
 import ./drawing/section { Section }
 import ./drawing/sheet
@@ -21,7 +22,7 @@ fn section_of(peek: Peek) -> Section {
 }
 
 pub view BendName(bend: Bend) {
-  claim never uses playback.plant_flag
+  claim never uses book.plant_flag
 
   // The bends swing north and south by turns, and each name goes on the outside.
   is_northern = Int(bend) % 2 == 0
@@ -46,7 +47,7 @@ pub view BendName(bend: Bend) {
 }
 
 view Depths(bend: Bend) {
-  live peek = peeks.at(playback.page, bend)
+  live peek = peeks.at(book.page, bend)
   live which = if playback.next_tide is none { "last" } else { "next" }
 
   <p id="peeked">"At the {@which} bore: {date_text(@peek.time())}, {clock_text(@peek.time())}"</p>

@@ -1,11 +1,12 @@
 // What's known about the next bore, and the flag that's been planted for it.
+import ./book
 import ./playback
 import ./rules/calendar { clock_text, date_text }
 import ./rules/guesses
 import ./rules/rides { Bore, least_wave }
 import ./rules/river { Step, distance_text, home }
 
-live settled = guesses.settled(playback.page)
+live settled = guesses.settled(book.page)
 
 pub view Forecast(bore: Bore) {
   <section class="slip">
@@ -31,7 +32,7 @@ pub view Forecast(bore: Bore) {
         min="0"
         max={home}
         value={Int(playback.next_flag else 0)}
-        on.input={if Step.of(value) is some(step) { playback.plant_flag(step) }}
+        on.input={if Step.of(value) is some(step) { book.plant_flag(step) }}
       />
     </label>
     <Verdict/>
@@ -41,7 +42,7 @@ pub view Forecast(bore: Bore) {
 pub view YearEnd() {
   <section class="slip">
     if playback.is_year_over {
-      finished = playback.page.finished()
+      finished = book.page.finished()
       surfed = finished.sum(ride => ride.distance)
       homecomings = finished.count(ride => ride.ending == :home)
       <h2>"That was year {playback.year}"</h2>
@@ -50,7 +51,7 @@ pub view YearEnd() {
         "{homecomings.with_noun("time", "times")}."
       </p>
       if playback.year < calendar.last_year {
-        <button on.click={playback.turn_page()}>"Turn the page"</button>
+        <button on.click={book.turn_page()}>"Turn the page"</button>
       }
     } else {
       <h2>"That's the year's last bore"</h2>

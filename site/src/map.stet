@@ -1,6 +1,7 @@
 // The map is a stack of canvases, so that each is only painted as often as it changes.
 import browser
 import ./bends { BendName }
+import ./book
 import ./drawing/action { Frame }
 import ./drawing/course { map_width }
 import ./drawing/felt { Pen }
@@ -19,11 +20,11 @@ var hovered: Step? = none
 
 live month = calendar.month_at(playback.now)
 
-live pictured = picture.of(playback.page, playback.is_blur)
+live pictured = picture.of(book.page, playback.is_blur)
 
 live frame = Frame {
   ride: @pictured.ride,
-  beat: playback.page.beat(),
+  beat: book.page.beat(),
   now: playback.now,
   seconds: playback.seconds,
   is_blur: @pictured.is_blur,
@@ -93,7 +94,7 @@ pub view RiverMap() {
         class.aiming={@marked.hovered is not none}
         on.pointermove={@hovered = step_under(event)}
         on.pointerleave={@hovered = none}
-        on.click={if step_under(event) is some(step) { playback.plant_flag(step) }}
+        on.click={if step_under(event) is some(step) { book.plant_flag(step) }}
         role="presentation"
         on.mount={await keep_layer(element, () => @pictured.river_time, water.draw)}
       ></canvas>

@@ -1,5 +1,6 @@
 // The margin of the page, with her latest thought about it and a key to its colors.
 import browser
+import ./book
 import ./drawing/fringe { Fringe }
 import ./drawing/sheet
 import ./playback
@@ -11,11 +12,7 @@ import ./rules/tides
 // The position of the stroke that's being looked at.
 var cursor: Int? = none
 
-pub live picked = if @cursor is some(position) {
-  playback.page.finished().get(position)
-} else {
-  none
-}
+pub live picked = if @cursor is some(position) { book.page.finished().get(position) } else { none }
 
 // The cursor never waits on an empty slot, where it would pick a ride that's still to come.
 tested claim (@cursor is none) == (@picked is none)
@@ -38,7 +35,7 @@ fn keep_painted(canvas: HTMLCanvasElement) {
     () => (playback.year, playback.ride_count, @picked),
     (pen, _, width, height) => {
       fitted = fitted_to(width, height)
-      fitted.draw(pen, playback.page.finished(), @insight)
+      fitted.draw(pen, book.page.finished(), @insight)
       if @picked is some(ride) { fitted.point_out(pen, ride) }
     },
   )
@@ -59,7 +56,7 @@ pub view Margin() {
     <ul class="key">
       for ending in Ending.all {
         <li style.border-color={fringe.marker(ending)}>
-          "{playback.page.finished().count(ride => ride.ending == ending)} {ending.label}"
+          "{book.page.finished().count(ride => ride.ending == ending)} {ending.label}"
         </li>
       }
     </ul>

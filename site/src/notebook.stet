@@ -1,4 +1,5 @@
 // Her notes on the latest rides, or on one that's been picked from the margin.
+import ./book
 import ./drawing/fringe
 import ./margin
 import ./playback
@@ -10,7 +11,7 @@ import ./rules/tides
 
 const entries_shown = 6
 
-live latest = playback.page.finished()[max(playback.ride_count - entries_shown, 0)..].reversed()
+live latest = book.page.finished()[max(playback.ride_count - entries_shown, 0)..].reversed()
 
 pub view Notebook() {
   <section class="notebook" tabindex="0" aria-label="Her notebook">

@@ -1,8 +1,7 @@
 // The state of the calendar: where it has got to, and how fast it's going.
-import ./rules/calendar { Year }
-import ./rules/diary { Diary }
+import ./book
+import ./rules/diary
 import ./rules/outing
-import ./rules/river { Step }
 
 pub table Pace | label: Str | beats_a_millisecond: Int | meaning: Str {
   dawdle       | "Dawdle"   | 1                        | "A tide in 36 seconds"
@@ -18,9 +17,6 @@ const longest_frame = 250
 // The beat at which she has been cheered for long enough.
 const end_of_applause = 31_000
 
-fn first_page() -> Diary { Diary(1) }
-
-pub var page = first_page()
 pub var pace = Pace.stroll
 pub var is_paused = Window.matches_media("(prefers-reduced-motion: reduce)")
 
@@ -31,13 +27,13 @@ pub var is_lingering = false
 // How long the calendar has really been running.
 pub var seconds = 0.0
 
-pub live year = @page.year
-pub live ride_count = @page.finished_count()
-pub live now = @page.now()
-live ride = @page.current()
-pub live next_tide = @page.next_tide()
-pub live next_flag = if @next_tide is some(tide) { @page.flag_for(tide) } else { none }
-pub live is_year_over = @page.is_over()
+pub live year = book.page.year
+pub live ride_count = book.page.finished_count()
+pub live now = book.page.now()
+live ride = book.page.current()
+pub live next_tide = book.page.next_tide()
+pub live next_flag = if @next_tide is some(tide) { book.page.flag_for(tide) } else { none }
+pub live is_year_over = book.page.is_over()
 live true_pace = if @is_lingering { Pace.stroll } else { @pace }
 pub live is_blur = @true_pace is :canter | :gallop and not @is_paused and not @is_year_over
 
@@ -58,33 +54,35 @@ task run_calendar {
 }
 
 fn play(beats: Size) {
-  claim diary.only_plays_on(old @page, @page)
+  claim diary.only_plays_on(old book.page, book.page)
 
   // However long a frame is, a hurried calendar doesn't run past the first ride home.
   spec is_fast = (old @pace).beats_a_millisecond > Pace.stroll.beats_a_millisecond
-  claim if is_fast and diary.has_headed_home(@page) and not diary.has_headed_home(old @page) {
-    @is_lingering and @page.beat() == outing.launch and @page.current().ending == :home
+  claim if is_fast
+      and diary.has_headed_home(book.page)
+      and not diary.has_headed_home(old book.page) {
+    @is_lingering and book.page.beat() == outing.launch and book.page.current().ending == :home
   }
 
   is_hurried = @pace is :trot | :canter | :gallop
-  if is_hurried and @page.beats_to_homecoming() is some(to_go) and to_go <= beats {
-    @page.play(to_go)
+  if is_hurried and book.page.beats_to_homecoming() is some(to_go) and to_go <= beats {
+    book.play(to_go)
     @is_lingering = true
     return
   }
 
-  @page.play(beats)
-  if @page.beat() >= end_of_applause { @is_lingering = false }
+  book.play(beats)
+  if book.page.beat() >= end_of_applause { @is_lingering = false }
 }
 
 pub fn toggle_pause() {
-  claim identical(@page, old @page)
+  claim identical(book.page, old book.page)
 
   @is_paused = not @is_paused
 }
 
 pub fn set_pace(chosen: Pace) {
-  claim identical(@page, old @page)
+  claim identical(book.page, old book.page)
 
   @pace = chosen
   @is_paused = false
@@ -92,25 +90,9 @@ pub fn set_pace(chosen: Pace) {
 }
 
 pub fn skip_ahead() {
-  claim diary.only_plays_on(old @page, @page) and diary.stops_at_next_wait(old @page, @page)
+  claim diary.only_plays_on(old book.page, book.page)
+    and diary.stops_at_next_wait(old book.page, book.page)
 
-  @page.skip_ahead()
+  book.skip_ahead()
   @is_lingering = false
-}
-
-pub fn turn_page() {
-  claim if (old @page).is_over() and old @page.year < calendar.last_year {
-    @page.year == old @page.year + 1 and identical(@page, Diary(@page.year))
-  } else {
-    identical(@page, old @page)
-  }
-
-  @page.turn_page()
-}
-
-pub fn plant_flag(step: Step) {
-  claim diary.only_flags_the_next(old @page, @page)
-  claim if @page.next_tide() is some(tide) { @page.flag_for(tide) == step }
-
-  @page.plant_flag(step)
 }
