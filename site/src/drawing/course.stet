@@ -61,7 +61,7 @@ pub fn lengthwise(across: F64) -> List<Point> {
   List.filled_by((sea_steps + last_drawn_step) / 2 + 1, i => at(F64(2 * i - sea_steps), across))
 }
 
-// The step of the river that a point is on, or very near. All of her garden counts as home.
+// The step of the river that a point is on, or very near. Her cottage and lawn count as home.
 pub fn step_under(spot: Point) -> Step? {
   var nearest: Step = 0
   for step in 1..=home {
