@@ -27,6 +27,13 @@ pub fn open_phone() -> BrowserTab {
   tab
 }
 
+// The device stops asking for less motion, so the page has to pause for a reason of its own.
+pub fn reload(tab: BrowserTab) {
+  tab.set_reduced_motion(false)
+  tab.reload()
+  wait(frame)
+}
+
 pub fn play_for(tab: BrowserTab, pace: Str, time: Duration) {
   tab.click(pace)
   wait(time)
