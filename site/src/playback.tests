@@ -1,6 +1,6 @@
 import random
 import test_tabs { css, wait }
-import ./helpers { frame, open_paused, text_of }
+import ./helpers { frame, open_paused, reload, text_of }
 import ./rules/calendar { clock_text, date_text }
 import ./rules/rides
 import ./rules/tides
@@ -9,7 +9,8 @@ with test_tabs
 
 test "the page agrees with a plain model, whatever is pressed while the calendar runs" {
   set_time_limit(300s)
-  var dice = random.new(each(1, 2))
+  (seed, has_reloads) = each((1, false), (2, false), (3, true), (4, true))
+  var dice = random.new(seed)
   tab = open_paused()
 
   // An outing has 36,000 beats. She sets off on beat 9,000, and takes 80 over each step.
@@ -42,6 +43,15 @@ test "the page agrees with a plain model, whatever is pressed while the calendar
 
     wait(frame)
     if is_running { beats += beats_a_frame[speed] }
+
+    // Whatever came just before it, a reload pauses at a stroll and changes nothing else.
+    if has_reloads and dice.below(3) == 0 {
+      written = text_of(tab, ".today, .slip, .notebook, .margin")
+      reload(tab)
+      expect text_of(tab, ".today, .slip, .notebook, .margin") == written
+      speed = 1
+      is_running = false
+    }
 
     next = (beats + 27_000) / 36_000
     time = tides.time_of(next)
