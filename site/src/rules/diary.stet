@@ -1,4 +1,5 @@
 // One year's page of the notebook: how much of it has been played, and the flags that were planted.
+import json { Json }
 import ./calendar { Time, Year }
 import ./outing { Beat }
 import ./rides { Ride, ride_on }
@@ -15,7 +16,12 @@ pub type Diary {
 }
   claim @plan.size == tides.count_in(@year)
   claim every i in 0..@plan.size { @plan[i] == nth_ride(@year, i) }
-  claim 0 <= @played < @plan.size * outing.length
+  claim outing.arrival <= @played < @plan.size * outing.length
+  // Each flag is for one of this year's bores, and none is for a later one than the next.
+  claim every tide, _ in @flags {
+    spec index = tide - tides.first_of(@year)
+    0 <= index < @plan.size and (index - 1) * outing.length + outing.launch <= @played
+  }
   claim every method except [turn_page] { carries_on(old self, self) }
 
 // Whether she has set off on this bore. That goes by the beat, and not by `next_tide`.
@@ -200,6 +206,31 @@ pub fn Diary.turn_page(edit self) {
 
   if @is_over() and Year.of(@year + 1) is some(next) { self = Diary(next) }
 }
+
+// All that's kept of a page between visits. Its rides follow from the year.
+data Bookmark { year: Year, played: Int, flags: Map<Int, Step> }
+Bookmark is Json { is_saved = true }
+
+fn Diary.bookmark(self) -> Bookmark { Bookmark { year: @year, played: @played, flags: @flags } }
+
+// This is none for a moment or a flag that no play could have led to.
+fn Bookmark.page(self) -> Diary? {
+  blank = Diary(@year)
+  if not (blank.played <= @played <= blank.last_beat()) { return none }
+
+  unflagged = Diary { ..blank, played: @played }
+  first = tides.first_of(@year)
+  last = unflagged.next_tide() else (first + tides.count_in(@year) - 1)
+  if not @flags.all((tide, _) => first <= tide <= last) { return none }
+  Diary { ..unflagged, flags: @flags }
+}
+
+pub fn Diary.to_text(self) -> Text { json.encode(@bookmark()) }
+
+pub fn Diary.from_text(text: Str) -> Diary? { (try json.try_decode<Bookmark>(text)).page() }
+
+// Any page comes back whole: its year, its rides, the moment and every flag.
+pub proof fn reads_back(page: Diary) { claim Diary.from_text(page.to_text()) == page }
 
 pub proof fn a_finished_page_shows_a_ride_home(diary: Diary) {
   require diary.is_over()

@@ -42,3 +42,36 @@ test "the page only turns once its year is over, and never past the last year" {
   diary.turn_page()
   expect diary.year == next and diary.is_over() == (next == year)
 }
+
+test "a page reads back as it was, with a flag on every bore so far" {
+  var diary = Diary(each(1, 2, 9999))
+  for turn in 0..=706 {
+    diary.plant_flag(turn % 201)
+    if turn is 0 | 1 | 300 | 704..=706 { expect Diary.from_text(diary.to_text()) == diary }
+    diary.skip_ahead()
+  }
+}
+
+test "a page is read right up to the edges of what can happen, and no further" {
+  (possible, impossible) = each(
+    ((1, 4_000, ""), (0, 4_000, "")),
+    ((9999, 4_000, ""), (10_000, 4_000, "")),
+    ((1, 4_000, ""), (1, 3_999, "")),
+    ((1, 25_379_999, ""), (1, 25_380_000, "")),
+    ((1, 4_000, "[0,200]"), (1, 4_000, "[0,201]")),
+    ((1, 4_000, "[0,0]"), (1, 4_000, "[0,-1]")),
+    ((1, 9_000, "[1,50]"), (1, 8_999, "[1,50]")),
+    ((2, 4_000, "[705,50]"), (2, 4_000, "[704,50]")),
+    ((1, 25_379_999, "[704,50]"), (1, 25_379_999, "[705,50]")),
+    ((1, 9_000, "[0,50],[1,60]"), (1, 9_000, "[0,50],[0,60]")),
+  )
+  for ((year, played, flags), is_read) in [(possible, true), (impossible, false)] {
+    text = "\{\"year\":{year},\"played\":{played},\"flags\":[{flags}]}"
+    expect Diary.from_text(text)?.to_text() == if is_read { some(text) } else { none }
+  }
+}
+
+test "nonsense isn't a page" {
+  expect Diary.from_text(each("", "moo", "null", "[]", `{}`, `{"year":1,"played":4000,"fla`))
+    is none
+}
