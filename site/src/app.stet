@@ -10,11 +10,17 @@ import ./playback
 import ./rules/calendar { clock_text, date_text }
 import ./rules/diary { Diary }
 import ./rules/rides
+import ./shelf
 
 // Every handler and task has to change the diary through book's functions, which have claims.
 claim never uses Diary.new except [book.first_page, book.turn_page]
 claim never uses Diary.play except [book.play, book.skip_ahead]
 claim never uses Diary.plant_flag except [book.plant_flag]
+claim never uses Diary.from_text except [book.first_page]
+
+// Nothing is kept but the page that's open.
+claim never uses Storage.set except [shelf.keep]
+claim never uses shelf.keep except [book.play, book.skip_ahead, book.turn_page, book.plant_flag]
 
 // Time only passes by playback's rules.
 claim never uses book.play except [playback.play]

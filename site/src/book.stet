@@ -1,23 +1,32 @@
 // The page of the diary that's open. Only a var's own file can assign it, so keep tasks and views
-// out of this one, and give each function a claim.
+// out of this one, and give each function a claim. Each ends by putting the page on the shelf, so
+// nothing is ever drawn that a reload could take back.
 import ./rules/calendar
 import ./rules/diary { Diary }
 import ./rules/river { Step }
+import ./shelf
 
-fn first_page() -> Diary { Diary(1) }
+fn first_page() -> Diary {
+  text = shelf.found else return Diary(1)
+  Diary.from_text(text) else Diary(1)
+}
 
 pub var page = first_page()
 
 pub fn play(beats: Size) {
   claim diary.only_plays_on(old @page, @page)
+  claim shelf.is_refused or shelf.latest == @page.to_text()
 
   @page.play(beats)
+  shelf.keep(@page)
 }
 
 pub fn skip_ahead() {
   claim diary.only_plays_on(old @page, @page) and diary.stops_at_next_wait(old @page, @page)
+  claim shelf.is_refused or shelf.latest == @page.to_text()
 
   @page.skip_ahead()
+  shelf.keep(@page)
 }
 
 pub fn turn_page() {
@@ -26,13 +35,17 @@ pub fn turn_page() {
   } else {
     identical(@page, old @page)
   }
+  claim shelf.is_refused or shelf.latest == @page.to_text()
 
   @page.turn_page()
+  shelf.keep(@page)
 }
 
 pub fn plant_flag(step: Step) {
   claim diary.only_flags_the_next(old @page, @page)
   claim if @page.next_tide() is some(tide) { @page.flag_for(tide) == step }
+  claim shelf.is_refused or shelf.latest == @page.to_text()
 
   @page.plant_flag(step)
+  shelf.keep(@page)
 }

@@ -2,6 +2,7 @@
 import ./book
 import ./rules/diary
 import ./rules/outing
+import ./shelf
 
 pub table Pace | label: Str | beats_a_millisecond: Int | meaning: Str {
   dawdle       | "Dawdle"   | 1                        | "A tide in 36 seconds"
@@ -18,7 +19,7 @@ const longest_frame = 250
 const end_of_applause = 31_000
 
 pub var pace = Pace.stroll
-pub var is_paused = Window.matches_media("(prefers-reduced-motion: reduce)")
+pub var is_paused = shelf.found is not none or Window.matches_media("(prefers-reduced-motion: reduce)")
 
 // A hurried calendar drops to a stroll for the year's first ride home, which it would be a shame to
 // miss.

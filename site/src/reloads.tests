@@ -1,10 +1,13 @@
 // What the browser keeps from one visit to the next.
 import test_tabs { BrowserTab, css, wait }
-import ./helpers { frame, open_paused, play_for, reload, skip_tides, text_of }
+import ./drawing/course
+import ./drawing/felt
+import ./helpers { click_map, frame, open_paused, play_for, reload, shows, skip_tides, text_of }
 
 with test_tabs
 
 const no_flag = "Where will she sink? Click the river to plant a flag, or slide one."
+const no_score = "Click a bend's name to peek at its depth."
 
 fn strokes(tab: BrowserTab) -> Int? {
   (try tab.attribute(css("#fringe"), "aria-valuemax")).to_int()
@@ -47,4 +50,53 @@ test "a ride that has only just begun has still begun after a reload" {
   play_for(tab, "Trot", 1s)
   expect text_of(tab, "#verdict")
     == "She rode 14.7 km, 9.7 km past your flag. Within 0.5 km: 0 of 1 flag."
+}
+
+test "a reload loses nothing at a gallop, and only a first visit starts by itself" {
+  tab = open_paused()
+  reload(tab)
+  expect tab.is_visible("Pause")
+  tab.click("Gallop")
+  wait(1s)
+  expect strokes(tab) == 14
+  reload(tab)
+  expect strokes(tab) == 14 and is_paused_at_a_stroll(tab)
+}
+
+test "a pause in the middle of a ride is there a week later, in a new tab" {
+  tab = open_paused()
+  play_for(tab, "Trot", 750ms)
+  tab.close()
+  wait(7 * 24h)
+  later = open_paused()
+  expect text_of(later, "#date, #clock") == "1 January | 10:05, year 1"
+  expect shows(later, "#action", felt.yellow, course.at(50.0))
+}
+
+test "two tabs play on by themselves, and the whole diary of the one that changed last is kept" {
+  (one, other) = (open_paused(), open_paused())
+  one.type("Flag", "147")
+  one.click("Canter")
+  other.click("Trot")
+  wait(2s)
+  other.click("Pause")
+  one.click("Pause")
+  one.type("Flag", "30")
+  other.type("Flag", "100")
+  expect (strokes(one), one.value("Flag")) == (4, "30")
+  expect (strokes(other), other.value("Flag")) == (1, "100")
+
+  // Leaving isn't a change, so the first tab doesn't get the last word by it.
+  reload(one)
+  expect (strokes(one), one.value("Flag")) == (1, "100")
+  expect text_of(one, "#verdict") == no_score
+}
+
+test "a press that changes nothing doesn't replace another tab's diary" {
+  (one, other) = (open_paused(), open_paused())
+  click_map(one, course.at(50.0))
+  skip_tides(other, 2)
+  click_map(one, course.at(50.0))
+  reload(other)
+  expect strokes(other) == 2
 }

@@ -1,0 +1,27 @@
+// Where the browser keeps the diary between visits. It's read once, as the page opens, so that
+// another tab can't move this one's calendar.
+import ./rules/diary { Diary }
+
+const storage_key = "diary"
+
+fn look() -> Text? { Storage.get(:local, storage_key) }
+
+// What was there when the page opened, which is none on a first visit.
+pub var found = look()
+
+// What this tab last found there or put there.
+pub var latest = @found
+
+// Whether the browser turned down the latest change.
+pub var is_refused = false
+
+// A page that hasn't changed isn't put back, since another tab's may be there by now.
+pub fn keep(page: Diary) {
+  claim before Storage.set(_, _, text) { text == page.to_text() }
+  claim @is_refused or @latest == page.to_text()
+  claim @latest == old @latest or Storage.set returned true
+
+  text = page.to_text()
+  @is_refused = @latest != text and not Storage.set(:local, storage_key, text)
+  if not @is_refused { @latest = text }
+}
