@@ -84,6 +84,9 @@ button[aria-pressed="true"], button[aria-pressed="true"]:hover { background: var
 .ending { color: var(--pencil); font-size: 0.9rem }
 .remark { color: var(--navy); font-size: 1.05rem; rotate: -0.7deg }
 
+.keeping { font-size: 0.9rem; line-height: 1.25 }
+#trouble p { margin: 0 0 4px; color: var(--red); font-weight: 700 }
+
 .bend { position: absolute; translate: -50% -50% }
 .bend button { gap: 0.15em; height: auto; min-height: 0; padding: 0.1em 0.35em; border-color: transparent; background: none; color: var(--navy); font-size: max(1.3cqw, 11px); font-weight: 700; line-height: 1.2; white-space: nowrap }
 .bend button:hover:enabled, .bend button[aria-expanded="true"] { border-color: var(--navy); background: var(--highlighter) }
@@ -97,8 +100,10 @@ button[aria-pressed="true"], button[aria-pressed="true"]:hover { background: var
 .whisper { grid-area: map; place-self: end center; z-index: 1; margin: 0 0 12px; padding: 4px 14px; border: 2px solid var(--ink); border-radius: var(--wonky); background: var(--highlighter); font-weight: 700; rotate: -1deg }
 
 @media (width < 1080px) {
-  main { grid-template: "header" "map" "margin" "notes" / minmax(0, 1fr); padding: 10px 10px 20px }
-  .notes { contain: none }
+  main { grid-template: "header" "map" "keeping" "margin" / minmax(0, 1fr); padding: 10px 10px 20px }
+  .notes { display: contents }
+  /* Just under the map it's on the first screen, and the notes can't push it about. */
+  .keeping { grid-area: keeping }
   .notebook { mask: none }
   .margin { grid-template: auto auto 150px / minmax(0, 1fr); gap: 8px }
 }

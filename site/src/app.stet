@@ -2,6 +2,7 @@ import widgets/tooltips { Tooltips }
 import ./book
 import ./controls { Controls }
 import ./forecast { Forecast, YearEnd }
+import ./keeping { Keeping }
 import ./lettering/handwriting
 import ./map { RiverMap }
 import ./margin { Margin }
@@ -13,10 +14,10 @@ import ./rules/rides
 import ./shelf
 
 // Every handler and task has to change the diary through book's functions, which have claims.
-claim never uses Diary.new except [book.first_page, book.turn_page]
+claim never uses Diary.new except [book.first_page, book.turn_page, Diary.from_text]
 claim never uses Diary.play except [book.play, book.skip_ahead]
 claim never uses Diary.plant_flag except [book.plant_flag]
-claim never uses Diary.from_text except [book.first_page]
+claim never uses Diary.from_text except [shelf.make_out]
 
 // Nothing is kept but the page that's open.
 claim never uses Storage.set except [shelf.keep]
@@ -53,6 +54,7 @@ view Page() {
         <YearEnd/>
       }
       <Notebook/>
+      <Keeping/>
     </aside>
     <Margin/>
     <Tooltips/>

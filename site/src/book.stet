@@ -7,8 +7,7 @@ import ./rules/river { Step }
 import ./shelf
 
 fn first_page() -> Diary {
-  text = shelf.found else return Diary(1)
-  Diary.from_text(text) else Diary(1)
+  if shelf.found is :page(kept) { kept } else { Diary(1) }
 }
 
 pub var page = first_page()

@@ -100,3 +100,42 @@ test "a press that changes nothing doesn't replace another tab's diary" {
   reload(other)
   expect strokes(other) == 2
 }
+
+const unreadable = "Couldn't read the old diary, so this is a new one."
+const not_kept = "Your place isn't being kept: the browser won't store it."
+
+test "a diary that can't be read, or can't be true, gives way to year 1 and a line that says so" {
+  set_time_limit(120s)
+  kept = each(
+    "moo",
+    "",
+    `{"year":1,"played":112000,"flags":[[0,250]]}`,
+    `{"year":0,"played":112000,"flags":[]}`,
+    `{"year":1,"played":112000,"flags":[[9,147]]}`,
+  )
+  tab = open_paused()
+  tab.store(:local, "diary", kept)
+  reload(tab)
+  expect text_of(tab, "#date, #clock") == "1 January | 08:50, year 1" and strokes(tab) == 0
+  expect text_of(tab, "#trouble p") == unreadable
+
+  tab.click("Next tide")
+  reload(tab)
+  expect strokes(tab) == 1 and text_of(tab, "#trouble p") == ""
+}
+
+test "with storage full it plays on and says so, until there's room again" {
+  tab = open_paused()
+  tab.set_storage_full(true)
+  tab.reload()
+  tab.type("Flag", "147")
+  tab.click("Next tide")
+  expect strokes(tab) == 1 and text_of(tab, "#verdict").ends_with("1 of 1 flag.")
+  expect text_of(tab, "#trouble p") == not_kept
+
+  tab.set_storage_full(false)
+  tab.click("Next tide")
+  expect text_of(tab, "#trouble p") == ""
+  reload(tab)
+  expect strokes(tab) == 2 and text_of(tab, "#verdict").ends_with("1 of 1 flag.")
+}

@@ -4,13 +4,21 @@ import ./rules/diary { Diary }
 
 const storage_key = "diary"
 
-fn look() -> Text? { Storage.get(:local, storage_key) }
+pub type Found = nothing | unreadable | page(Diary)
 
-// What was there when the page opened, which is none on a first visit.
-pub var found = look()
+fn make_out(kept: Text?) -> Found {
+  claim (result == :nothing) == (kept is none)
+  claim every page: Diary { if kept == page.to_text() { result == :page(page) } }
+
+  text = kept else return :nothing
+  if Diary.from_text(text) is some(page) { :page(page) } else { :unreadable }
+}
 
 // What this tab last found there or put there.
-pub var latest = @found
+pub var latest = Storage.get(:local, storage_key)
+
+// What was there when the page opened.
+pub var found = make_out(@latest)
 
 // Whether the browser turned down the latest change.
 pub var is_refused = false

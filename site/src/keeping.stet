@@ -1,0 +1,13 @@
+// What the page says about keeping your place.
+import ./shelf
+
+pub view Keeping() {
+  <div class="keeping">
+    <div id="trouble" role="status">
+      if shelf.found is :unreadable {
+        <p>"Couldn't read the old diary, so this is a new one."</p>
+      }
+      if shelf.is_refused { <p>"Your place isn't being kept: the browser won't store it."</p> }
+    </div>
+  </div>
+}
