@@ -84,8 +84,11 @@ button[aria-pressed="true"], button[aria-pressed="true"]:hover { background: var
 .ending { color: var(--pencil); font-size: 0.9rem }
 .remark { color: var(--navy); font-size: 1.05rem; rotate: -0.7deg }
 
-.keeping { font-size: 0.9rem; line-height: 1.25 }
+.keeping { display: grid; font-size: 0.9rem; line-height: 1.25 }
 #trouble p { margin: 0 0 4px; color: var(--red); font-weight: 700 }
+.keeping button { justify-self: end; height: auto; min-height: 28px; padding: 0 6px; border-color: transparent; color: var(--pencil); font-size: inherit; text-decoration: underline }
+dialog.confirm { border: 2px solid var(--ink); border-radius: var(--wonky); background: var(--paper); color: var(--ink) }
+.confirm-buttons .danger { border-color: var(--red); color: var(--red) }
 
 .bend { position: absolute; translate: -50% -50% }
 .bend button { gap: 0.15em; height: auto; min-height: 0; padding: 0.1em 0.35em; border-color: transparent; background: none; color: var(--navy); font-size: max(1.3cqw, 11px); font-weight: 700; line-height: 1.2; white-space: nowrap }

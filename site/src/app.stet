@@ -1,3 +1,4 @@
+import widgets/dialog { ConfirmDialog }
 import widgets/tooltips { Tooltips }
 import ./book
 import ./controls { Controls }
@@ -14,18 +15,35 @@ import ./rules/rides
 import ./shelf
 
 // Every handler and task has to change the diary through book's functions, which have claims.
-claim never uses Diary.new except [book.first_page, book.turn_page, Diary.from_text]
+claim never uses Diary.new except [
+  book.first_page,
+  book.turn_page,
+  book.start_over,
+  Diary.from_text,
+]
+
 claim never uses Diary.play except [book.play, book.skip_ahead]
 claim never uses Diary.plant_flag except [book.plant_flag]
 claim never uses Diary.from_text except [shelf.make_out]
 
 // Nothing is kept but the page that's open.
-claim never uses Storage.set except [shelf.keep]
-claim never uses shelf.keep except [book.play, book.skip_ahead, book.turn_page, book.plant_flag]
+claim never uses Storage.set except [shelf.keep, shelf.clear]
+claim never uses shelf.clear except [book.start_over]
+
+claim never uses shelf.keep except [
+  book.play,
+  book.skip_ahead,
+  book.turn_page,
+  book.plant_flag,
+  book.start_over,
+]
 
 // Time only passes by playback's rules.
 claim never uses book.play except [playback.play]
 claim never uses book.skip_ahead except [playback.skip_ahead]
+
+// It only goes back when someone has said yes.
+claim before book.start_over() { dialog.confirm returned true }
 
 // Only the river and the slider plant flags, and only the button at the year's end turns the page.
 claim never uses book.plant_flag except [RiverMap, Forecast]
@@ -58,5 +76,6 @@ view Page() {
     </aside>
     <Margin/>
     <Tooltips/>
+    <ConfirmDialog/>
   </main>
 }

@@ -48,3 +48,12 @@ pub fn plant_flag(step: Step) {
   @page.plant_flag(step)
   shelf.keep(@page)
 }
+
+pub fn start_over() {
+  claim identical(@page, Diary(1))
+  claim shelf.is_refused or shelf.latest == @page.to_text()
+
+  shelf.clear()
+  @page = Diary(1)
+  shelf.keep(@page)
+}

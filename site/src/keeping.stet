@@ -1,4 +1,5 @@
-// What the page says about keeping your place.
+// What the page says about keeping your place, and the button that gives it up.
+import ./playback
 import ./shelf
 
 pub view Keeping() {
@@ -9,5 +10,6 @@ pub view Keeping() {
       }
       if shelf.is_refused { <p>"Your place isn't being kept: the browser won't store it."</p> }
     </div>
+    <button on.click={playback.offer_to_start_over()}>"Start over"</button>
   </div>
 }

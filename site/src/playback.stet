@@ -1,4 +1,5 @@
 // The state of the calendar: where it has got to, and how fast it's going.
+import widgets/dialog
 import ./book
 import ./rules/diary
 import ./rules/outing
@@ -42,7 +43,7 @@ pub live is_blur = @true_pace is :canter | :gallop and not @is_paused and not @i
 tested claim if @is_lingering { @ride.ending == :home and @next_tide != @ride.tide }
 
 task run_calendar {
-  run while not @is_paused and not @is_year_over
+  run while not @is_paused and not @is_year_over and not offer_to_start_over.running
 
   var last_frame = (await Window.next_frame()).to_int_clamped()
   loop {
@@ -96,4 +97,26 @@ pub fn skip_ahead() {
 
   book.skip_ahead()
   @is_lingering = false
+}
+
+fn start_over() {
+  claim @is_paused and identical(book.page, diary.Diary(1))
+
+  book.start_over()
+  @pace = :stroll
+  @is_paused = true
+  @is_lingering = false
+}
+
+pub action offer_to_start_over() {
+  skip if running
+
+  is_sure = await dialog.confirm(
+    "Start over?",
+    detail: "This forgets every stroke, flag and score, and goes back to 1 January of year 1.",
+    accept: "Yes",
+    decline: "No",
+    is_destructive: true,
+  )
+  if is_sure { start_over() }
 }

@@ -17,7 +17,7 @@ fn make_out(kept: Text?) -> Found {
 // What this tab last found there or put there.
 pub var latest = Storage.get(:local, storage_key)
 
-// What was there when the page opened.
+// What was there when the page opened, unless that has been cleared.
 pub var found = make_out(@latest)
 
 // Whether the browser turned down the latest change.
@@ -32,4 +32,11 @@ pub fn keep(page: Diary) {
   text = page.to_text()
   @is_refused = @latest != text and not Storage.set(:local, storage_key, text)
   if not @is_refused { @latest = text }
+}
+
+// Even a browser that's too full to keep a new diary will let go of the old one.
+pub fn clear() {
+  _ = Storage.set(:local, storage_key, none)
+  @latest = none
+  @found = :nothing
 }
