@@ -34,6 +34,7 @@ pub fn turn_page() {
   } else {
     identical(@page, old @page)
   }
+
   claim shelf.is_refused or shelf.latest == @page.to_text()
 
   @page.turn_page()

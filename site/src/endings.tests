@@ -1,11 +1,12 @@
 // Each way for a ride to end, as it's drawn.
-import test_tabs { BrowserTab }
+import test_tabs { BrowserTab, wait }
 import ./drawing/course
 import ./drawing/felt
 import ./drawing/point { Point }
 import ./drawing/water
 import ./helpers {
-  Line, hurry_to, map_color, open_paused, play_for, read_canvas, shows, skip_tides,
+  Line, has_words, hurry_to, is_in_view, line_from, map_color, open_paused, play_for, read_canvas,
+  shows, skip_tides, text_of,
 }
 import ./rules/river
 import ./rules/tides
@@ -13,6 +14,10 @@ import ./rules/tides
 with test_tabs
 
 const skin = "#ffd2ad"
+
+const lawn = Point(1084.0, 366.0)
+
+const names: List<Text> = ["faded", "ran aground", "blown flat", "flooded out", "home!"]
 
 const cries: List<Text> = [
   "It's fizzled out!", "Oof. Sand!", "Blown flat!", "Too much flood!", "HOME!",
@@ -24,6 +29,7 @@ table Pose       | face: Point       | board: Point {
   up_to_her_neck | Point(0.0, -15.0) | Point(-30.0, -6.0)
   sitting        | Point(1.0, -28.0) | Point(-19.0, -25.0)
   cheering       | Point(0.0, -49.0) | Point(-24.0, -25.0)
+  leaping        | Point(0.0, -59.0) | Point(-24.0, -25.0)
 }
 
 fn poses_at(tab: BrowserTab, her: Point) -> List<Pose> {
@@ -40,6 +46,18 @@ fn cries_at(tab: BrowserTab, her: Point) -> Text? {
     Line { middle: her.moved(-13.7, -86.0), size: 19.0, tilt: -0.05 },
     cries,
   )
+}
+
+const beside_the_moon = Point(650.0, 63.0)
+
+// The names of endings that are written beside the moon, and are in view from end to end.
+fn names_in_view(tab: BrowserTab) -> List<Text> {
+  names.filter(name => {
+    line = line_from(beside_the_moon, name, 26.0)
+    has_words(tab, "#action", line, name)
+      and is_in_view(tab, beside_the_moon)
+      and is_in_view(tab, beside_the_moon.toward(line.middle, 2.0))
+  })
 }
 
 test "she sinks where the ride ends and says why, with the wind or the flood there to be seen" {
@@ -83,7 +101,6 @@ test "when she runs aground she sits on sand that's drawn bare, and says so" {
 
 test "when she gets home she cheers on her lawn" {
   set_time_limit(120s)
-  lawn = Point(1084.0, 366.0)
   tab = open_paused()
   hurry_to(tab, 118)
 
@@ -91,4 +108,35 @@ test "when she gets home she cheers on her lawn" {
   play_for(tab, "Stroll", 12s)
   expect poses_at(tab, lawn) == [:cheering]
   expect cries_at(tab, lawn) == "HOME!"
+}
+
+test "a canter shows how a ride ended with no outcry, and names it where the smallest phone can see" {
+  set_time_limit(300s)
+  long_sulk = river.sandbank_at(tides.time_of(297), :sulk)
+  (tide, entry, her, pose, name) = each(
+    (0, "1 January, 09:40 14.7 km", course.at(147.0), Pose.up_to_her_neck, "faded"),
+    (6, "4 January, 12:11 14.6 km", course.at(146.0), Pose.up_to_her_neck, "blown flat"),
+    (40, "22 January, 02:29 11.7 km", course.at(117.0), Pose.up_to_her_neck, "flooded out"),
+    (145, "17 March, 10:38 20.0 km", lawn, Pose.leaping, "home!"),
+    (
+      297,
+      "4 June, 02:34 11.5 km",
+      course.at(116.0, water.across_for(long_sulk)),
+      Pose.sitting,
+      "ran aground",
+    ),
+  )
+  tab = open_paused()
+  hurry_to(tab, tide)
+  tab.resize(320, 700, pixel_ratio: 2.0)
+  tab.click("Canter")
+  wait(500ms)
+  expect text_of(tab, "article:first-of-type h3") == entry
+  expect (poses_at(tab, her), names_in_view(tab)) == ([pose], [name])
+  expect not shows(tab, "#action", felt.white, her.moved(-14.0, -107.0))
+
+  // Paused, she's waiting for the next bore, which has no ending yet.
+  tab.click("Pause")
+  wait(250ms)
+  expect names_in_view(tab) == []
 }

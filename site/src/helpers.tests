@@ -55,6 +55,12 @@ fn on_screen(tab: BrowserTab, spot: Point) -> Point {
   Point(spot.x * zoom, spot.y * zoom)
 }
 
+// Whether a spot on the map shows, with room for her or the moon on each side.
+pub fn is_in_view(tab: BrowserTab, spot: Point) -> Bool {
+  (map, window) = (tab.bounding_box(css(".map")), tab.bounding_box(css(".map-window")))
+  25.0 <= map.x + spot.x * map.width / map_width - window.x <= window.width - 25.0
+}
+
 pub fn map_color(tab: BrowserTab, layer: Str, spot: Point) -> TestColor {
   pixel = on_screen(tab, spot)
   tab.color_at(css(layer), pixel.x, pixel.y)
@@ -76,9 +82,32 @@ pub fn has_flagpole(tab: BrowserTab, step: F64) -> Bool {
 // Where some words are written on a canvas: the middle of their line, and their size and slope.
 pub data Line { middle: Point, size: F64, tilt: F64 = 0.0 }
 
-// Reads dark words on a light ground, by looking for ink wherever her pen would have gone. A 3 fits
-// inside an 8, so this gives the fullest of the choices that fit. `width` is how wide the canvas's
+// The line of some words that begin at `start`.
+pub fn line_from(start: Point, words: Str, size: F64) -> Line {
+  Line { middle: start.moved(handwriting.width_of(words) * size / 2.0, 0.0), size }
+}
+
+// Whether there's dark ink wherever her pen would have gone. `width` is how wide the canvas's
 // drawing is, in the units of `line`.
+pub fn has_words(
+  tab: BrowserTab,
+  canvas: Str,
+  line: Line,
+  words: Str,
+  width: F64 = map_width,
+) -> Bool {
+  zoom = tab.bounding_box(css(canvas)).width.round() / width
+  handwriting.pen_marks(words).all(mark => {
+    spot = line.middle
+      .ahead(line.tilt, mark.x * line.size)
+      .ahead(line.tilt + pi / 2.0, mark.y * line.size)
+    color = tab.color_at(css(canvas), spot.x * zoom, spot.y * zoom)
+    color.a > 128 and color.g < 170
+  })
+}
+
+// Reads words while the calendar is paused. A 3 fits inside an 8, so this gives the fullest of the
+// choices that fit.
 pub fn read_canvas(
   tab: BrowserTab,
   canvas: Str,
@@ -89,15 +118,7 @@ pub fn read_canvas(
   // In the usual window her pen is too fine to tell a 3 from a 9.
   tab.resize(1920, 1200, pixel_ratio: 2.0)
   wait(frame)
-  zoom = tab.bounding_box(css(canvas)).width.round() / width
-  fitting = choices.filter(words => handwriting.pen_marks(words).all(mark => {
-    spot = line.middle
-      .ahead(line.tilt, mark.x * line.size)
-      .ahead(line.tilt + pi / 2.0, mark.y * line.size)
-    color = tab.color_at(css(canvas), spot.x * zoom, spot.y * zoom)
-    color.a > 128 and color.g < 170
-  }))
-
+  fitting = choices.filter(words => has_words(tab, canvas, line, words, width: width))
   tab.resize(1280, 800)
   wait(frame)
   fitting.max_by(words => handwriting.pen_marks(words).size)

@@ -8,7 +8,9 @@ pub view Keeping() {
       if shelf.found is :unreadable {
         <p>"Couldn't read the old diary, so this is a new one."</p>
       }
-      if shelf.is_refused { <p>"Your place isn't being kept: the browser won't store it."</p> }
+      if shelf.is_refused {
+        <p>"Your place isn't being kept: the browser won't store it."</p>
+      }
     </div>
     <button on.click={playback.offer_to_start_over()}>"Start over"</button>
   </div>

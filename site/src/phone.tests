@@ -5,7 +5,7 @@ import ./drawing/action
 import ./drawing/course { map_width }
 import ./drawing/lane
 import ./drawing/point { Point }
-import ./helpers { click_map, frame, open_paused, open_phone, play_for }
+import ./helpers { click_map, frame, is_in_view, open_paused, open_phone, play_for }
 import ./playback { Pace }
 import ./rules/diary { Diary }
 import ./rules/outing
@@ -13,12 +13,6 @@ import ./rules/outing
 with test_tabs
 
 const blurred_moon = Point(600.0, 54.0)
-
-// Whether a spot on the map shows, with room for her or the moon on each side.
-fn is_in_view(tab: BrowserTab, spot: Point) -> Bool {
-  (map, window) = (tab.bounding_box(css(".map")), tab.bounding_box(css(".map-window")))
-  25.0 <= map.x + spot.x * map.width / map_width - window.x <= window.width - 25.0
-}
 
 test "on a phone the page fits, and the map follows her unless a bend is being peeked at" {
   tab = open_phone()

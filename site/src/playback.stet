@@ -20,7 +20,9 @@ const longest_frame = 250
 const end_of_applause = 31_000
 
 pub var pace = Pace.stroll
-pub var is_paused = shelf.found is not :nothing or Window.matches_media("(prefers-reduced-motion: reduce)")
+
+pub var is_paused =
+  shelf.found is not :nothing or Window.matches_media("(prefers-reduced-motion: reduce)")
 
 // A hurried calendar drops to a stroll for the year's first ride home, which it would be a shame to
 // miss.

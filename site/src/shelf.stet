@@ -8,7 +8,9 @@ pub type Found = nothing | unreadable | page(Diary)
 
 fn make_out(kept: Text?) -> Found {
   claim (result == :nothing) == (kept is none)
-  claim every page: Diary { if kept == page.to_text() { result == :page(page) } }
+  claim every page: Diary {
+    if kept == page.to_text() { result == :page(page) }
+  }
 
   text = kept else return :nothing
   if Diary.from_text(text) is some(page) { :page(page) } else { :unreadable }

@@ -24,6 +24,11 @@ pub fn pen_marks(words: Str) -> List<Point> {
   marks.map(mark => Point((mark.x - width / 2.0) / 1000.0, mark.y / 1000.0))
 }
 
+// How wide some words are, in ems.
+pub fn width_of(words: Str) -> F64 {
+  F64(words.bytes.sum(byte => ink(letter_for(byte), bold).advance)) / 1000.0
+}
+
 // A browser that refuses a font says nothing, and uses another.
 test "the browser writes in her hand" with test_tabs {
   advances = "1 January".bytes.sum(byte => ink(letter_for(byte), bold).advance)
