@@ -32,6 +32,23 @@ pub fn draw(pen: Pen, frame: Frame) {
     words == remarks.outcry(frame.ride.ending) and frame.beat >= outing.finish(frame.ride)
   }
 
+  // At any pace, she's only drawn surfing until the ride is over, and only ends it as it did end.
+  spec is_over = frame.is_blur or frame.beat >= outing.finish(frame.ride)
+  spec ending = frame.ride.ending
+  claim before surfer.riding(_, _) { not is_over }
+  claim before surfer.sinking(_, _, _) { is_over and ending is :faded | :blown_flat | :flooded_out }
+  claim before surfer.stranded(_, _) { is_over and ending == :aground }
+  claim before surfer.cheering(_, _) { is_over and ending == :home }
+
+  // A blur always shows the ending, and names it in place of the outcry.
+  claim if frame.is_blur {
+    surfer.sinking called or surfer.stranded called or surfer.cheering called
+  }
+
+  claim if frame.is_blur {
+    felt.write(words: ending.label) called and draw_speech never called
+  }
+
   // The label gives the wave's height at the step that she has reached.
   claim before draw_tag(_, _, height) {
     spec step = (frame.beat - outing.launch).floor_div(outing.beats_a_step)

@@ -56,6 +56,7 @@ pub table Ending | label: Str {
 }
 
 pub data Ride { key tide: Tide, distance: Step, ending: Ending }
+  where (ending == :home) == (distance == home)
 
 // What stops the wave from carrying her to `step`.
 fn Bore.obstacle_at(self, step: Step) -> Ending {
