@@ -5,15 +5,13 @@ import ./drawing/felt
 import ./drawing/point { Point }
 import ./drawing/water
 import ./helpers {
-  Line, has_words, hurry_to, is_in_view, line_from, map_color, open_paused, play_for, read_canvas,
-  shows, skip_tides, text_of,
+  Line, Pose, has_words, hurry_to, is_in_view, line_from, map_color, open_paused, play_for,
+  poses_at, read_canvas, shows, skip_tides, text_of,
 }
 import ./rules/river
 import ./rules/tides
 
 with test_tabs
-
-const skin = "#ffd2ad"
 
 const lawn = Point(1084.0, 366.0)
 
@@ -22,22 +20,6 @@ const names: List<Text> = ["faded", "ran aground", "blown flat", "flooded out", 
 const cries: List<Text> = [
   "It's fizzled out!", "Oof. Sand!", "Blown flat!", "Too much flood!", "HOME!",
 ]
-
-// Where her face and her board are in each pose, from the spot that she's on.
-table Pose       | face: Point       | board: Point {
-  riding         | Point(5.0, -45.0) | Point(0.0, 0.0)
-  up_to_her_neck | Point(0.0, -15.0) | Point(-30.0, -6.0)
-  sitting        | Point(1.0, -28.0) | Point(-19.0, -25.0)
-  cheering       | Point(0.0, -49.0) | Point(-24.0, -25.0)
-  leaping        | Point(0.0, -59.0) | Point(-24.0, -25.0)
-}
-
-fn poses_at(tab: BrowserTab, her: Point) -> List<Pose> {
-  Pose.all.filter(pose => {
-    shows(tab, "#action", skin, her.moved(pose.face.x, pose.face.y))
-      and shows(tab, "#action", felt.yellow, her.moved(pose.board.x, pose.board.y))
-  })
-}
 
 fn cries_at(tab: BrowserTab, her: Point) -> Text? {
   read_canvas(
@@ -139,4 +121,20 @@ test "a canter shows how a ride ended with no outcry, and names it where the sma
   tab.click("Pause")
   wait(250ms)
   expect names_in_view(tab) == []
+}
+
+test "in every frame of a gallop, the name by the moon is that of her newest entry" {
+  set_time_limit(300s)
+  tab = open_paused()
+  tab.resize(320, 700, pixel_ratio: 2.0)
+  tab.click("Gallop")
+  var seen = Set<Text>()
+  for _ in 0..30 {
+    wait(250ms)
+    name = text_of(tab, "article:first-of-type .ending").cut_text(" at ").0
+    expect names_in_view(tab) == [name]
+    seen.add(name)
+  }
+
+  expect seen.size == 3
 }

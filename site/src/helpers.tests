@@ -79,6 +79,28 @@ pub fn has_flagpole(tab: BrowserTab, step: F64) -> Bool {
   shows(tab, "#markers", felt.brown, course.at(step).moved(0.0, -15.0))
 }
 
+const skin = "#ffd2ad"
+
+// Where her face and her board are in each pose, from the spot that she's on.
+pub table Pose   | face: Point       | board: Point {
+  riding         | Point(5.0, -45.0) | Point(0.0, 0.0)
+  up_to_her_neck | Point(0.0, -15.0) | Point(-30.0, -6.0)
+  sitting        | Point(1.0, -28.0) | Point(-19.0, -25.0)
+  cheering       | Point(0.0, -49.0) | Point(-24.0, -25.0)
+  leaping        | Point(0.0, -59.0) | Point(-24.0, -25.0)
+}
+
+pub fn poses_at(tab: BrowserTab, her: Point) -> List<Pose> {
+  Pose.all.filter(pose => {
+    shows(tab, "#action", skin, her.moved(pose.face.x, pose.face.y))
+      and shows(tab, "#action", felt.yellow, her.moved(pose.board.x, pose.board.y))
+  })
+}
+
+pub fn is_sunk_at(tab: BrowserTab, step: Int) -> Bool {
+  poses_at(tab, course.at(F64(step))) == [:up_to_her_neck]
+}
+
 // Where some words are written on a canvas: the middle of their line, and their size and slope.
 pub data Line { middle: Point, size: F64, tilt: F64 = 0.0 }
 

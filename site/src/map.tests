@@ -3,8 +3,8 @@ import ./drawing/felt
 import ./drawing/lane
 import ./drawing/wave
 import ./helpers {
-  Line, centimetres_up_to, has_flagpole, hurry_to, hurry_to_july, map_color, open_paused, play_for,
-  read_canvas, shows, text_of,
+  Line, centimetres_up_to, has_flagpole, hurry_to, hurry_to_july, is_sunk_at, map_color,
+  open_paused, play_for, read_canvas, shows, text_of,
 }
 import ./rules/rides
 import ./rules/tides
@@ -85,8 +85,7 @@ test "a gallop shows where the last ride ended, and not where the next one will"
   tab.click("Gallop")
   wait(1s)
   for (tide, is_shown) in [(13, true), (14, false)] {
-    far_end = course.at(F64(rides.ride_on(tide).distance))
-    expect shows(tab, "#action", felt.yellow, far_end) == is_shown
+    expect is_sunk_at(tab, rides.ride_on(tide).distance) == is_shown
   }
 }
 
@@ -118,7 +117,7 @@ test "a canter draws a ride on the river that she rode, at each end of a flood" 
   tab.click("Canter")
   wait(500ms)
   expect text_of(tab, "article:first-of-type .ending").starts_with(ending)
-  expect shows(tab, "#action", felt.yellow, course.at(F64(rides.ride_on(tide).distance)))
+  expect is_sunk_at(tab, rides.ride_on(tide).distance)
   river_color = map_color(tab, "#water", course.at(100.0))
   expect (river_color.r > river_color.b) == is_muddy
 }
@@ -134,6 +133,6 @@ test "a canter draws a ride beside its own flag, and not the next ride's" {
   wait(500ms)
   tab.click("Canter")
   wait(200ms)
-  expect tab.value("Flag") == "0" and shows(tab, "#action", felt.yellow, course.at(147.0))
+  expect tab.value("Flag") == "0" and is_sunk_at(tab, 147)
   expect has_flagpole(tab, 50.0) and not has_flagpole(tab, 100.0)
 }

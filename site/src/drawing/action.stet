@@ -19,9 +19,13 @@ import ./wave
 
 const lawn = Point(1084.0, 366.0)
 const top_of_the_sky = Point(course.map_width / 2.0, 54.0)
+const beside_the_moon = top_of_the_sky.moved(50.0, 9.0)
+
+// This long after a ride ends, she's up to her neck, on the sand or on her lawn.
+const beats_to_settle = 1_200
 
 // `seconds` is real time, for fidgets that shouldn't speed up with the calendar. In a blur the
-// tides go by too fast to follow, so each is shown only at the far end of its ride.
+// tides go by too fast to follow, so each is shown only as its ride ended.
 pub data Frame { ride: Ride, beat: Beat, now: Time, seconds: F64, is_blur: Bool }
 
 pub fn draw(pen: Pen, frame: Frame) {
@@ -55,7 +59,7 @@ pub fn draw(pen: Pen, frame: Frame) {
     0 <= step < frame.ride.distance and height == rides.bore_of(frame.ride.tide).height_at(step)
   }
 
-  beat = if frame.is_blur { outing.finish(frame.ride) - 1 } else { frame.beat }
+  beat = if frame.is_blur { outing.finish(frame.ride) + beats_to_settle } else { frame.beat }
   scene = outing.scene_at(frame.ride, beat)
   her = whereabouts(frame.ride, scene)
 
@@ -67,11 +71,13 @@ pub fn draw(pen: Pen, frame: Frame) {
   sky.draw_wind(pen, bore.wind, frame.seconds)
   draw_surfer(pen, frame.ride, scene, her, frame.seconds)
   if scene.stage == :celebrating { draw_confetti(pen, frame.seconds) }
-  if scene.stage is :sinking | :celebrating {
+  if frame.is_blur {
+    felt.write(pen, frame.ride.ending.label, beside_the_moon, 26.0, align: :left)
+  } else if scene.stage is :sinking | :celebrating {
     draw_speech(pen, her, remarks.outcry(frame.ride.ending))
   }
 
-  if scene.stage == :riding and not frame.is_blur {
+  if scene.stage == :riding {
     step = (beat - outing.launch) / outing.beats_a_step
     draw_tag(pen, her.moved(0.0, 26.0), bore.height_at(step))
   }
