@@ -1,8 +1,8 @@
 // Her garden takes a flag for home, and the river beside it keeps its own distances.
-import test_tabs
-import ./drawing/course
+import test_tabs { css, wait }
+import ./drawing/course { map_width }
 import ./drawing/point { Point }
-import ./helpers { click_map, open_paused, text_of }
+import ./helpers { click_map, frame, hurry_to, open_paused, text_of }
 
 with test_tabs
 
@@ -19,4 +19,34 @@ test "a click on the garden's words, flowers or fence plants the flag at home" {
     click_map(tab, spot)
     expect (what, text_of(tab, "#flag")) == (what, "Your flag is at {distance} km.")
   }
+}
+
+test "all the ink of the garden counts as home, and no bend's name lies over any of it" {
+  set_time_limit(300s)
+  tab = open_paused()
+
+  // The flowers are out by March. A phone has the largest names for the size of its map.
+  hurry_to(tab, 116)
+  tab.resize(390, 800, pixel_ratio: 2.0)
+  wait(frame)
+  map = tab.bounding_box(css(".map"))
+  name = tab.bounding_box("Nearly There")
+  zoom = map.width / map_width
+  var inked = 0, missed = List<(Int, Int)>()
+  for x in 1020..1200 by 3 {
+    for y in 272..450 by 3 {
+      spot = Point(F64(x), F64(y))
+      (left, top) = (spot.x * zoom, spot.y * zoom)
+      is_lane = y > 417 and 1552 < x + y < 1590
+      if is_lane or tab.color_at(css("#land"), left, top).a < 60 { continue }
+      if tab.color_at(css("#water"), left, top).a > 0 { continue }
+
+      inked += 1
+      is_covered = map.x + left < name.x + name.width and map.y + top > name.y
+      if is_covered or course.step_under(spot) != 200 { missed.push((x, y)) }
+    }
+  }
+
+  expect inked > 1_000
+  expect missed == []
 }

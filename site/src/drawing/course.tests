@@ -15,3 +15,8 @@ test "both banks stay on the map all the way to her garden" {
 test "pointing at the river finds the step that's drawn there" {
   for step in 0..=home { expect step_under(at(F64(step))) == step }
 }
+
+test "from bank to bank the river keeps its own distances, even beside her garden" {
+  across = each(-1.0, -0.5, 0.5, 1.0)
+  for step in 0..=home { expect step_under(at(F64(step), across)) == step }
+}
