@@ -1,5 +1,5 @@
 // Her garden takes a flag for home, and the river beside it keeps its own distances.
-import test_tabs { css, wait }
+import test_tabs { css, open_blank_tab, wait }
 import ./drawing/course { map_width }
 import ./drawing/point { Point }
 import ./helpers { click_map, frame, hurry_to, open_paused, text_of }
@@ -34,10 +34,10 @@ test "all the ink of the garden counts as home, and no bend's name lies over any
   zoom = map.width / map_width
   var inked = 0, missed = List<(Int, Int)>()
   for x in 1020..1200 by 3 {
-    for y in 272..450 by 3 {
+    for y in 272..445 by 3 {
       spot = Point(F64(x), F64(y))
       (left, top) = (spot.x * zoom, spot.y * zoom)
-      is_lane = y > 417 and 1552 < x + y < 1590
+      is_lane = (y > 417 and 1122 < x < 1145) or (y > 437 and 1100 < x < 1145)
       if is_lane or tab.color_at(css("#land"), left, top).a < 60 { continue }
       if tab.color_at(css("#water"), left, top).a > 0 { continue }
 
@@ -49,4 +49,17 @@ test "all the ink of the garden counts as home, and no bend's name lies over any
 
   expect inked > 1_000
   expect missed == []
+}
+
+test "a finger on the first letter of the words plants the flag, and doesn't peek at the bend" {
+  tab = open_blank_tab()
+  tab.add_touch_screen()
+  tab.set_reduced_motion(true)
+  tab.resize(390, 800)
+  tab.visit("/")
+  tab.scroll_by(css(".map-window"), 400.0, 0.0)
+  zoom = tab.bounding_box(css(".map")).width / map_width
+  tab.finger_down(css(".map"), 1052.0 * zoom, 434.0 * zoom)
+  tab.finger_up()
+  expect text_of(tab, "#flag") == "Your flag is at 20.0 km."
 }

@@ -61,13 +61,29 @@ pub fn lengthwise(across: F64) -> List<Point> {
   List.filled_by((sea_steps + last_drawn_step) / 2 + 1, i => at(F64(2 * i - sea_steps), across))
 }
 
-// The step of the river that a point is on, or very near. Her cottage and lawn count as home.
+// The parts of her garden that stick out from the round of lawn that her cottage stands on.
+table Patch | left: F64 | right: F64 | top: F64 | bottom: F64 {
+  back_lawn | 1122.0    | 1200.0     | 280.0    | 370.0
+  flowers   | 1046.0    | 1190.0     | 360.0    | 398.0
+  fence     | 1033.0    | 1191.0     | 396.0    | 420.0
+  words     | 1040.0    | 1124.0     | 420.0    | 445.0
+}
+
+fn is_in_garden(spot: Point) -> Bool {
+  spot.distance_to(garden) < 75.0 or Patch.all.any(patch => {
+    patch.left <= spot.x <= patch.right and patch.top <= spot.y <= patch.bottom
+  })
+}
+
+// The step of the river that a point is on, or very near. Her garden counts as home, right down to
+// the line of the bank.
 pub fn step_under(spot: Point) -> Step? {
   var nearest: Step = 0
   for step in 1..=home {
     if spot.distance_to(middle[step]) < spot.distance_to(middle[nearest]) { nearest = step }
   }
 
-  if spot.distance_to(middle[nearest]) <= half_width(F64(nearest)) + 10.0 { return nearest }
-  if spot.distance_to(garden) < 75.0 { home } else { none }
+  inland = spot.distance_to(middle[nearest]) - half_width(F64(nearest))
+  if inland > 2.0 and is_in_garden(spot) { return home }
+  if inland <= 10.0 { nearest } else { none }
 }
