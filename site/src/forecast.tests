@@ -1,7 +1,7 @@
-import test_tabs
+import test_tabs { BrowserTab }
 import ./drawing/course
 import ./drawing/point { Point }
-import ./helpers { click_map, has_flagpole, open_paused, play_for, text_of }
+import ./helpers { Line, click_map, has_flagpole, open_paused, play_for, read_canvas, text_of }
 
 with test_tabs
 
@@ -45,4 +45,20 @@ test "a flag that's planted in the middle of a ride waits for the next, and each
   expect text_of(tab, "#verdict")
     == "She rode 15.3 km, 0.3 km past your flag. Within 0.5 km: 1 of 2 flags."
   expect text_of(tab, "#flag") == no_flag and not has_flagpole(tab, 150.0)
+}
+
+fn label_of_flag(tab: BrowserTab, step: F64) -> Text? {
+  line = Line { middle: course.at(step).moved(36.0, -42.0), size: 13.5, is_white: true }
+  read_canvas(tab, "#markers", line, ["this ride", "next bore"])
+}
+
+test "a flag's label says which ride it's for" {
+  set_time_limit(120s)
+  tab = open_paused()
+  tab.type("Flag", "50")
+  expect label_of_flag(tab, 50.0) == "next bore"
+  play_for(tab, "Trot", 500ms)
+  tab.type("Flag", "100")
+  expect label_of_flag(tab, 50.0) == "this ride"
+  expect label_of_flag(tab, 100.0) == "next bore"
 }

@@ -102,14 +102,15 @@ pub fn is_sunk_at(tab: BrowserTab, step: Int) -> Bool {
 }
 
 // Where some words are written on a canvas: the middle of their line, and their size and slope.
-pub data Line { middle: Point, size: F64, tilt: F64 = 0.0 }
+// They're dark on a light ground, or else white on a dark one.
+pub data Line { middle: Point, size: F64, tilt: F64 = 0.0, is_white: Bool = false }
 
 // The line of some words that begin at `start`.
 pub fn line_from(start: Point, words: Str, size: F64) -> Line {
   Line { middle: start.moved(handwriting.width_of(words) * size / 2.0, 0.0), size }
 }
 
-// Whether there's dark ink wherever her pen would have gone. `width` is how wide the canvas's
+// Whether there's ink wherever her pen would have gone. `width` is how wide the canvas's
 // drawing is, in the units of `line`.
 pub fn has_words(
   tab: BrowserTab,
@@ -124,7 +125,7 @@ pub fn has_words(
       .ahead(line.tilt, mark.x * line.size)
       .ahead(line.tilt + pi / 2.0, mark.y * line.size)
     color = tab.color_at(css(canvas), spot.x * zoom, spot.y * zoom)
-    color.a > 128 and color.g < 170
+    color.a > 128 and (color.g >= 170) == line.is_white
   })
 }
 
