@@ -2,8 +2,10 @@ import test_tabs { BoundingBox, BrowserTab, TestColor, css, wait }
 import ./drawing/felt
 import ./drawing/point { Point }
 import ./helpers {
-  Line, frame, hex, hurry_to, open_paused, play_for, read_canvas, skip_tides, text_of,
+  Line, frame, has_words, hex, hurry_to, line_from, open_paused, play_for, read_canvas, skip_tides,
+  text_of,
 }
+import ./rules/calendar { date_text }
 import ./rules/rides { Ride }
 
 with test_tabs
@@ -130,4 +132,34 @@ test "a year's fringe has every ride and every moon, and the next page has only 
   expect_strokes(tab, List.filled_by(77, i => rides.ride_on(705 + i)), 77 + 90)
   expect moons_from(tab, 12.2, 77 + 90) == "○●○---"
   expect moons_from(tab, 4.0, 77 + 90) == "------"
+}
+
+const later_months = "February March April May June July August September October November December"
+
+test "each month's mark lies between its first ride and the one before, with its name to the right" {
+  set_time_limit(300s)
+  tab = open_paused()
+  hurry_to(tab, 704)
+  skip_tides(tab, 1)
+  dates = List.filled_by(705, tide => date_text(tides.time_of(tide)))
+  expect dates[59..61] == ["31 January", "1 February"]
+
+  // A narrower margin has room for fewer letters.
+  for (window, letters) in [(1920, 9), (800, 3), (390, 1)] {
+    tab.resize(window, 1200, pixel_ratio: 2.0)
+    wait(frame)
+    box = tab.bounding_box(css("#fringe"))
+    for month in later_months.split(' ') {
+      first = dates.find_where(date => date == "1 {month}") else panic("every day has a bore")
+      (from, to) = (spot_in(box, F64(first - 1), 705, 0), spot_in(box, F64(first), 705, 0))
+      name = month.first_bytes(letters)
+      is_marked = List.filled_by(11, tenths => from.toward(to, F64(tenths) / 10.0)).any(foot => {
+        line = line_from(foot.moved(5.0, -6.0), name, 14.0)
+        [-13.0, -8.0, -3.0].all(up => color_at(tab, foot.moved(0.0, up)).a > 128)
+          and has_words(tab, "#fringe", line, name, width: box.width)
+      })
+
+      expect (window, month, is_marked) == (window, month, true)
+    }
+  }
 }
