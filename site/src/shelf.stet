@@ -27,9 +27,13 @@ pub var is_refused = false
 
 // A page that hasn't changed isn't put back, since another tab's may be there by now.
 pub fn keep(page: Diary) {
-  claim before Storage.set(_, _, text) { text == page.to_text() }
+  claim before Storage.set(area, name, text) {
+    area == :local and name == storage_key and text == page.to_text()
+  }
+
   claim @is_refused or @latest == page.to_text()
   claim @latest == old @latest or Storage.set returned true
+  claim if @is_refused { Storage.set returned false }
 
   text = page.to_text()
   @is_refused = @latest != text and not Storage.set(:local, storage_key, text)
