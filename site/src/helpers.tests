@@ -183,3 +183,9 @@ pub fn hurry_to_july(tab: BrowserTab) {
   hurry_to(tab, 364)
   expect text_of(tab, "#date") == "8 July"
 }
+
+// Opens a diary of year 1 at a beat of a tide's outing. `rest` is the JSON for its other fields.
+pub fn reopen_at(tab: BrowserTab, tide: Tide, beat: Int, rest: Str = `"flags":[]`) {
+  tab.store(:local, "diary", "\{\"year\":1,\"played\":{tide * 36_000 + beat},{rest}}")
+  reload(tab)
+}

@@ -64,18 +64,30 @@ pub fn draw(pen: Pen, month: Month) {
   draw_garden(pen, month)
 }
 
+const skyline = List.filled_by(42, i => {
+  x = F64(i) * map_width / 40.0 - 15.0
+  Point(x, 136.0 - x / 50.0 - 17.0 * (x / 58.0).sin() - 9.0 * (x / 131.0).cos())
+})
+
+fn ridge(lift: F64) -> Path2D {
+  curve(skyline.map(spot => spot.moved(0.0, -lift)), shake: 1.5, seed: 1)
+}
+
+// All that's above the line of the hills.
+pub fn open_sky() -> Path2D {
+  outline = ridge(2.0)
+  outline.line_to(map_width + 15.0, 0)
+  outline.line_to(-15, 0)
+  outline
+}
+
 fn draw_hills(pen: Pen, month: Month) {
   faintly(pen, 0.13, () => scribble(pen, Point(600.0, 30.0), 760.0, 46.0, felt.blue, 13.0))
-  skyline = List.filled_by(42, i => {
-    x = F64(i) * map_width / 40.0 - 15.0
-    Point(x, 136.0 - x / 50.0 - 17.0 * (x / 58.0).sin() - 9.0 * (x / 131.0).cos())
-  })
-
   faintly(pen, 0.35, () => {
     stroke(pen, curve(skyline.map(spot => spot.moved(2.0, 7.0)), shake: 2.0), grass(month), 13.0)
   })
 
-  stroke(pen, curve(skyline, shake: 1.5, seed: 1), felt.green, 2.5)
+  stroke(pen, ridge(0.0), felt.green, 2.5)
 }
 
 fn draw_tufts(pen: Pen, center: Point, half_width: F64, half_height: F64) {

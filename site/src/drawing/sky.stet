@@ -6,6 +6,7 @@ import ../rules/moon
 import ../rules/weather { Sky, Wind }
 import ./course { map_height, map_width }
 import ./felt { Pen, faintly, placed, shape, sketch, wobble }
+import ./land
 import ./point { Point, mix }
 
 fn share_of_day(time: Time) -> F64 { F64(time % day) / F64(day) }
@@ -26,7 +27,7 @@ fn darkness(time: Time) -> F64 {
 }
 
 fn on_arc(progress: F64) -> Point {
-  Point(mix(map_width + 40.0, -40.0, progress), 100.0 - 56.0 * (pi * progress).sin())
+  Point(mix(-40.0, map_width + 40.0, progress), 100.0 - 56.0 * (pi * progress).sin())
 }
 
 pub fn draw_day_and_night(pen: Pen, time: Time) {
@@ -47,11 +48,14 @@ pub fn draw_day_and_night(pen: Pen, time: Time) {
     }
   })
 
-  faintly(pen, 0.4 + darkness(time), () => {
-    draw_moon(pen, on_arc(moon_progress(time)).moved(0.0, 12.0), 21.0, moon.phase(time))
-  })
+  // They rise and set behind the hills.
+  felt.within(pen, land.open_sky(), () => {
+    faintly(pen, 0.4 + darkness(time), () => {
+      draw_moon(pen, on_arc(moon_progress(time)).moved(0.0, 12.0), 21.0, moon.phase(time))
+    })
 
-  placed(pen, on_arc(sun_progress(time)), () => draw_sun(pen))
+    placed(pen, on_arc(sun_progress(time)), () => draw_sun(pen))
+  })
 }
 
 fn draw_sun(pen: Pen) {
