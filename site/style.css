@@ -100,7 +100,8 @@ dialog.confirm { border: 2px solid var(--ink); border-radius: var(--wonky); back
 .peek p { margin: 6px 0 0; font-size: 0.95rem; line-height: 1.25 }
 #peeked { margin: 0 0 4px; color: var(--red); font-size: 0.85rem }
 
-.whisper { grid-area: map; place-self: end center; z-index: 1; margin: 0 0 12px; padding: 4px 14px; border: 2px solid var(--ink); border-radius: var(--wonky); background: var(--highlighter); font-weight: 700; rotate: -1deg }
+/* It hangs in a corner of the sky, above the tallest steeple. */
+.whisper { grid-area: map; place-self: start; z-index: 1; margin: 7px 7px 0; padding: 2px 10px; line-height: 1.25; border: 2px solid var(--ink); border-radius: var(--wonky); background: var(--highlighter); font-weight: 700; rotate: -1deg }
 
 @media (width < 1080px) {
   main { grid-template: "header" "map" "keeping" "margin" / minmax(0, 1fr); padding: 10px 10px 20px }
@@ -116,6 +117,7 @@ dialog.confirm { border: 2px solid var(--ink); border-radius: var(--wonky); back
   .controls { flex: 1 0 100%; flex-wrap: wrap; justify-content: space-between; gap: 4px 2px }
   .controls button { padding-inline: 5px; font-size: 0.85rem }
   .map { width: 760px }
+  .whisper { font-size: 0.85rem }
   /* Her longest thought takes two lines, and the fringe shouldn't jump when she has it. */
   #thought { min-height: 2lh; line-height: 1.25 }
 }

@@ -1,8 +1,10 @@
 // Where things are on the map, and what mustn't hide what.
-import test_tabs { BrowserTab }
+import test_tabs { BrowserTab, css, wait }
 import ./drawing/felt
 import ./drawing/point { Point }
-import ./helpers { hex, hurry_to, map_color, open_paused, play_for, reopen_at, shows, text_of }
+import ./helpers {
+  frame, hex, hurry_to, map_color, open_paused, play_for, reopen_at, shows, text_of,
+}
 
 with test_tabs
 
@@ -51,5 +53,21 @@ test "the sun and the moon rise from behind the hills on the left, and set behin
       below = map_color(tab, "#action", hill.moved(F64(right), 5.0))
       expect below.r <= below.b
     }
+  }
+}
+
+test "the banner for slowing down stays in the sky, whatever the size of the window" {
+  set_time_limit(120s)
+  tab = open_paused()
+  reopen_at(tab, 118, 4_000)
+  play_for(tab, "Trot", 500ms)
+  for width in [320, 390, 759, 760, 1080, 1280, 1920] {
+    tab.resize(width, 900)
+    wait(frame)
+    (banner, map) = (tab.bounding_box(css(".whisper")), tab.bounding_box(css(".map")))
+
+    // The highest hill is 90 down a map of 620, and all that the banner mustn't hide is lower.
+    expect map.y <= banner.y and banner.y + banner.height < map.y + map.height * 90.0 / 620.0
+    expect 0.0 <= banner.x and banner.x + banner.width <= F64(width)
   }
 }
