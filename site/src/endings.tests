@@ -5,15 +5,13 @@ import ./drawing/felt
 import ./drawing/point { Point }
 import ./drawing/water
 import ./helpers {
-  Line, Pose, has_words, hurry_to, is_in_view, line_from, map_color, open_paused, play_for,
+  Line, Pose, has_words, hurry_to, is_in_view, lawn, line_from, map_color, open_paused, play_for,
   poses_at, read_canvas, shows, skip_tides, text_of,
 }
 import ./rules/river
 import ./rules/tides
 
 with test_tabs
-
-const lawn = Point(1084.0, 366.0)
 
 const names: List<Text> = ["faded", "ran aground", "blown flat", "flooded out", "home!"]
 
@@ -87,9 +85,9 @@ test "when she gets home she cheers on her lawn" {
   hurry_to(tab, 118)
 
   // She jumps for joy, and this catches her as she lands.
-  play_for(tab, "Stroll", 12s)
+  play_for(tab, "Stroll", 11250ms)
   expect poses_at(tab, lawn) == [:cheering]
-  expect cries_at(tab, lawn) == "HOME!"
+  expect cries_at(tab, lawn.moved(0.0, -30.0)) == "HOME!"
 }
 
 test "a canter shows how a ride ended with no outcry, and names it where the smallest phone can see" {

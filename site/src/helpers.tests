@@ -147,6 +147,33 @@ pub fn read_canvas(
   fitting.max_by(words => handwriting.pen_marks(words).size)
 }
 
+pub const lawn = Point(1084.0, 366.0)
+
+// Whether the flags, which are drawn over everything else, leave a box of the map alone.
+fn is_unflagged(tab: BrowserTab, middle: Point, half_width: Int, half_height: Int) -> Bool {
+  for right in -half_width..=half_width by 6 {
+    for down in -half_height..=half_height by 6 {
+      if map_color(tab, "#markers", middle.moved(F64(right), F64(down))).a > 0 { return false }
+    }
+  }
+
+  true
+}
+
+// Her head, the bubble and the label of a flag at 20.0 km are each whole. `leap` is how far she is
+// off the ground.
+pub fn expect_clear_homecoming(tab: BrowserTab, her: Point, leap: F64) {
+  (head, bubble) = (her.moved(0.0, -50.0 - leap), her.moved(-14.0, -122.0))
+  label = course.at(200.0).moved(-76.0, -47.0)
+  expect shows(tab, "#action", skin, head) and shows(tab, "#action", felt.orange, head.moved(0.0, -7.0))
+  expect is_unflagged(tab, head, 24, 12) and is_unflagged(tab, bubble, 48, 24)
+
+  cry = Line { middle: bubble.moved(0.3, 6.0), size: 19.0, tilt: -0.05 }
+  expect read_canvas(tab, "#action", cry, ["HOME!"]) == "HOME!"
+  words = Line { middle: label.moved(0.0, 5.0), size: 13.5, is_white: true }
+  expect read_canvas(tab, "#markers", words, ["this ride"]) == "this ride"
+}
+
 pub fn centimetres_up_to(most: Size) -> List<Text> { List.filled_by(most + 1, n => "{n} cm") }
 
 pub fn point_at_map(tab: BrowserTab, spot: Point) {

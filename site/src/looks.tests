@@ -1,9 +1,11 @@
 // Where things are on the map, and what mustn't hide what.
 import test_tabs { BrowserTab, css, wait }
+import ./drawing/course
 import ./drawing/felt
 import ./drawing/point { Point }
 import ./helpers {
-  frame, hex, hurry_to, map_color, open_paused, play_for, reopen_at, shows, text_of,
+  expect_clear_homecoming, frame, hex, lawn, hurry_to, map_color, open_paused, play_for, reopen_at,
+  shows, text_of,
 }
 
 with test_tabs
@@ -70,4 +72,15 @@ test "the banner for slowing down stays in the sky, whatever the size of the win
     expect map.y <= banner.y and banner.y + banner.height < map.y + map.height * 90.0 / 620.0
     expect 0.0 <= banner.x and banner.x + banner.width <= F64(width)
   }
+}
+
+test "her head, the bubble and a flag at home are clear of one another, from the river to the lawn" {
+  set_time_limit(300s)
+  tab = open_paused()
+  reopen_at(tab, 118, 25_000, rest: `"flags":[[118,200]]`)
+  expect_clear_homecoming(tab, course.at(200.0), 0.0)
+
+  // A second later she's at the top of a leap.
+  play_for(tab, "Stroll", 1s)
+  expect_clear_homecoming(tab, lawn, 11.0)
 }

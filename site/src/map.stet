@@ -35,6 +35,7 @@ live marked = Markers {
   waiting: playback.next_flag,
   hovered: if playback.next_tide is none { none } else { @hovered },
   recalled: margin.picked?.distance,
+  is_home: @pictured.is_over and @pictured.ride.ending == :home,
 }
 
 fn step_under(event: PointerEvent) -> Step? {

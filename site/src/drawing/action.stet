@@ -69,12 +69,14 @@ pub fn draw(pen: Pen, frame: Frame) {
   draw_sky(pen, frame, bore)
   draw_bore(pen, frame.ride, outing.wave_position(beat), frame.seconds)
   sky.draw_wind(pen, bore.wind, frame.seconds)
-  draw_surfer(pen, frame.ride, scene, her, frame.seconds)
   if scene.stage == :celebrating { draw_confetti(pen, frame.seconds) }
+  draw_surfer(pen, frame.ride, scene, her, frame.seconds)
   if frame.is_blur {
     felt.write(pen, frame.ride.ending.label, beside_the_moon, 26.0, align: :left)
   } else if scene.stage is :sinking | :celebrating {
-    draw_speech(pen, her, remarks.outcry(frame.ride.ending))
+    // She's far taller leaping on her lawn than she is in the river.
+    speaker = if scene.stage == :celebrating { her.moved(0.0, -30.0) } else { her }
+    draw_speech(pen, speaker, remarks.outcry(frame.ride.ending))
   }
 
   if scene.stage == :riding {

@@ -2,17 +2,19 @@
 import ./calendar { Time }
 import ./diary { Diary }
 import ./floods
+import ./outing
 import ./rides { Ride }
 import ./river { Step }
 import ./tides
 
 // The river is drawn as it was at `river_time`. `flag` is the one that's labeled "this ride".
-pub data Picture { ride: Ride, is_blur: Bool, river_time: Time, flag: Step? }
+pub data Picture { ride: Ride, is_over: Bool, is_blur: Bool, river_time: Time, flag: Step? }
 
 // When the tides go by too fast to follow, the map is a blur of the rides that are over.
 pub fn of(page: Diary, is_too_fast: Bool) -> Picture {
   claim result.is_blur == (is_too_fast and page.finished().size > 0)
   claim if not result.is_blur { result.ride == page.current() }
+  claim result.is_over == page.finished().has(result.ride)
 
   // A blur shows the latest ride that's over, so it never gives away one that can still be flagged.
   claim if result.is_blur {
@@ -37,6 +39,7 @@ pub fn of(page: Diary, is_too_fast: Bool) -> Picture {
   ride = blurred else page.current()
   Picture {
     ride,
+    is_over: blurred is not none or page.beat() >= outing.finish(ride),
     is_blur: blurred is not none,
     river_time: tides.time_of(ride.tide),
     flag: if page.next_tide() == ride.tide { none } else { page.flag_for(ride.tide) },
