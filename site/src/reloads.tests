@@ -37,6 +37,19 @@ test "a reload keeps the moment, the strokes, the flags and the score" {
   expect tab.screen() == before
 }
 
+test "a diary from before there were parties opens whole, with none" {
+  tab = open_paused()
+  tab.store(:local, "diary", `{"year":1,"played":112000,"flags":[[0,147],[3,100]]}`)
+  reload(tab)
+  expect text_of(tab, "#date, #clock") == "2 January | 22:05, year 1" and strokes(tab) == 3
+  expect text_of(tab, "#flag") == "Your flag is at 10.0 km."
+  expect text_of(tab, "#verdict").ends_with("1 of 1 flag.") and text_of(tab, "#trouble p") == ""
+
+  tab.click("Next tide")
+  expect tab.stored(:local, "diary")
+    == `{"year":1,"played":148000,"flags":[[0,147],[3,100]],"parties":[]}`
+}
+
 test "a ride that has only just begun has still begun after a reload" {
   tab = open_paused()
   tab.type("Flag", "50")
@@ -116,6 +129,9 @@ test "a diary that can't be read, or can't be true, gives way to year 1 and a li
     `{"year":1,"played":112000,"flags":[[0,250]]}`,
     `{"year":0,"played":112000,"flags":[]}`,
     `{"year":1,"played":112000,"flags":[[9,147]]}`,
+    `{"year":1,"played":112000,"flags":[],"parties":[10,30,50,70]}`,
+    `{"year":1,"played":112000,"flags":[],"parties":[75,78]}`,
+    `{"year":1,"played":112000,"flags":[],"parties":[6]}`,
   )
   tab = open_paused()
   tab.store(:local, "diary", kept)

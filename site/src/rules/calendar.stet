@@ -11,6 +11,9 @@ pub type Year = Int where 1 <= it <= last_year
 // Seconds since the midnight that began year 1. There's a spare year, for looking ahead.
 pub type Time = Int where 0 <= it <= (last_year + 1) * year_length
 
+// A day of a year. The first of January is day 0.
+pub type Date = Int where 0 <= it < 365
+
 pub type Season = winter | spring | summer | autumn
 
 pub table Month | title: Str  | first_day: Int | season: Season {
@@ -37,8 +40,7 @@ pub proof fn counts_from_new_year(time: Time, year: Year) {
   claim time % year_length == time - new_year(year)
 }
 
-// The first of January is day 0.
-pub fn day_of_year(time: Time) -> Int { time % year_length / day }
+pub fn day_of_year(time: Time) -> Date { time % year_length / day }
 
 pub fn month_at(time: Time) -> Month {
   Month.all.last_where(month => month.first_day <= day_of_year(time))
@@ -50,6 +52,8 @@ pub fn date_text(time: Time) -> Text {
   month = month_at(time)
   "{day_of_year(time) - month.first_day + 1} {month.title}"
 }
+
+pub fn date_name(date: Date) -> Text { date_text(date * day) }
 
 // Gives a time of day such as "08:05".
 pub fn clock_text(time: Time) -> Text {

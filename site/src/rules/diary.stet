@@ -1,6 +1,7 @@
-// One year's page of the notebook: how much of it has been played, and the flags that were planted.
+// One year's page of the notebook: how much of it has been played, its flags and its parties.
 import json { Json }
-import ./calendar { Time, Year }
+import ./bookings { Bookings, Refusal }
+import ./calendar { Date, Time, Year }
 import ./outing { Beat }
 import ./rides { Ride, ride_on }
 import ./river { Step }
@@ -13,6 +14,7 @@ pub type Diary {
   // Beats since the year's first outing began.
   played: Int,
   flags: Map<Int, Step>,
+  pub readonly parties: Bookings,
 }
   claim @plan.size == tides.count_in(@year)
   claim every i in 0..@plan.size { @plan[i] == nth_ride(@year, i) }
@@ -23,6 +25,7 @@ pub type Diary {
     0 <= index < @plan.size and (index - 1) * outing.length + outing.launch <= @played
   }
   claim every method except [turn_page] { carries_on(old self, self) }
+  claim every method except [turn_page] { keeps_its_invitations(old self, self) }
 
 // Whether she has set off on this bore. That goes by the beat, and not by `next_tide`.
 spec fn has_begun(page: Diary, tide: Tide) -> Bool {
@@ -33,6 +36,20 @@ spec fn has_begun(page: Diary, tide: Tide) -> Bool {
 spec fn carries_on(was: Diary, now: Diary) -> Bool {
   now.year == was.year and now.played >= was.played and every tide: Tide {
     if has_begun(was, tide) { now.flag_for(tide) == was.flag_for(tide) }
+  }
+}
+
+// No party has been booked or called off less than seven days before its date, or after it.
+spec fn keeps_its_invitations(was: Diary, now: Diary) -> Bool {
+  every date: Date {
+    if date - was.today() < 7 { now.parties.dates.has(date) == was.parties.dates.has(date) }
+  }
+}
+
+// No ride, flag or moment has changed, and no party but the one on `date`.
+pub spec fn only_rebooks(was: Diary, now: Diary, date: Date) -> Bool {
+  identical(now, Diary { ..was, parties: now.parties }) and every other: Date {
+    other == date or now.parties.dates.has(other) == was.parties.dates.has(other)
   }
 }
 
@@ -71,9 +88,10 @@ fn nth_ride(year: Year, index: Int) -> Ride {
 pub fn Diary.new(year: Year) -> Diary {
   claim result.year == year and result.next_tide() == tides.first_of(year)
   claim result.finished_count() == 0 and every tide: Tide { result.flag_for(tide) is none }
+  claim result.parties.dates.is_empty()
 
   plan = List.filled_by(tides.count_in(year), i => nth_ride(year, i))
-  Diary { year, plan: Frozen.of(plan), played: outing.arrival, flags: Map() }
+  Diary { year, plan: Frozen.of(plan), played: outing.arrival, flags: Map(), parties: Bookings() }
 }
 
 // A claim about a var that holds a Diary needs to be shown that there is one.
@@ -108,6 +126,9 @@ pub fn Diary.now(self) -> Time {
   first = calendar.new_year(@year)
   outing.time_at(@current(), @beat()).clamp(first, first + calendar.year_length - 1)
 }
+
+// The date at the top of the page.
+pub fn Diary.today(self) -> Date { calendar.day_of_year(@now()) }
 
 pub fn Diary.finished_count(self) -> Int {
   @played / outing.length + if @beat() >= outing.finish(@current()) { 1 } else { 0 }
@@ -197,6 +218,27 @@ pub fn Diary.plant_flag(edit self, step: Step) {
   @flags[tide] = step
 }
 
+// Gives the reason, if it's refused.
+pub fn Diary.book_party(edit self, date: Date) -> Refusal? {
+  spec booked = old @parties.dates
+  claim (result is none)
+    == (date - @today() >= 7
+      and booked.size < 3
+      and every other in booked { (date - other).abs() >= 7 })
+  claim if result is none { @parties.dates.has(date) } else { identical(self, old self) }
+  claim only_rebooks(old self, self, date)
+
+  @parties.add(date, @today())
+}
+
+pub fn Diary.call_off_party(edit self, date: Date) -> Refusal? {
+  claim (result is none) == ((old @parties.dates).has(date) and date - @today() >= 7)
+  claim if result is none { not @parties.dates.has(date) } else { identical(self, old self) }
+  claim only_rebooks(old self, self, date)
+
+  @parties.remove(date, @today())
+}
+
 pub fn Diary.turn_page(edit self) {
   claim if (old self).is_over() and old @year < 9999 {
     @year == old @year + 1 and identical(self, Diary(@year))
@@ -207,13 +249,16 @@ pub fn Diary.turn_page(edit self) {
   if @is_over() and Year.of(@year + 1) is some(next) { self = Diary(next) }
 }
 
-// All that's kept of a page between visits. Its rides follow from the year.
-data Bookmark { year: Year, played: Int, flags: Map<Int, Step> }
+// All that's kept of a page between visits. Its rides follow from the year, and so does how each
+// party goes.
+data Bookmark { year: Year, played: Int, flags: Map<Int, Step>, parties: List<Date> = [] }
 Bookmark is Json { is_saved = true }
 
-fn Diary.bookmark(self) -> Bookmark { Bookmark { year: @year, played: @played, flags: @flags } }
+fn Diary.bookmark(self) -> Bookmark {
+  Bookmark { year: @year, played: @played, flags: @flags, parties: @parties.dates }
+}
 
-// This is none for a moment or a flag that no play could have led to.
+// This is none for a moment, a flag or parties that no play could have led to.
 fn Bookmark.page(self) -> Diary? {
   blank = Diary(@year)
   if not (blank.played <= @played <= blank.last_beat()) { return none }
@@ -222,14 +267,14 @@ fn Bookmark.page(self) -> Diary? {
   first = tides.first_of(@year)
   last = unflagged.next_tide() else (first + tides.count_in(@year) - 1)
   if not @flags.all((tide, _) => first <= tide <= last) { return none }
-  Diary { ..unflagged, flags: @flags }
+  Diary { ..unflagged, flags: @flags, parties: try Bookings.of_dates(@parties) }
 }
 
 pub fn Diary.to_text(self) -> Text { json.encode(@bookmark()) }
 
 pub fn Diary.from_text(text: Str) -> Diary? { (try json.try_decode<Bookmark>(text)).page() }
 
-// Any page comes back whole: its year, its rides, the moment and every flag.
+// Any page comes back whole: its year, its rides, the moment, every flag and every party.
 pub proof fn reads_back(page: Diary) { claim Diary.from_text(page.to_text()) == page }
 
 pub proof fn a_finished_page_shows_a_ride_home(diary: Diary) {

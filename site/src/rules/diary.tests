@@ -66,7 +66,7 @@ test "a page is read right up to the edges of what can happen, and no further" {
     ((1, 9_000, "[0,50],[1,60]"), (1, 9_000, "[0,50],[0,60]")),
   )
   for ((year, played, flags), is_read) in [(possible, true), (impossible, false)] {
-    text = "\{\"year\":{year},\"played\":{played},\"flags\":[{flags}]}"
+    text = "\{\"year\":{year},\"played\":{played},\"flags\":[{flags}],\"parties\":[]}"
     expect Diary.from_text(text)?.to_text() == if is_read { some(text) } else { none }
   }
 }
@@ -74,4 +74,36 @@ test "a page is read right up to the edges of what can happen, and no further" {
 test "nonsense isn't a page" {
   expect Diary.from_text(each("", "moo", "null", "[]", `{}`, `{"year":1,"played":4000,"fla`))
     is none
+}
+
+test "parties are read right up to the edges of what can be booked, and no further" {
+  (possible, impossible) = each(
+    ("7", "6"),
+    ("364", "365"),
+    ("75,82", "75,81"),
+    ("82,200,75", "81,200,75"),
+    ("75", "75,75"),
+    ("7,14,21", "7,14,21,28"),
+  )
+  for (parties, is_read) in [(possible, true), (impossible, false)] {
+    text = "\{\"year\":1,\"played\":900000,\"flags\":[],\"parties\":[{parties}]}"
+    expect Diary.from_text(text)?.to_text() == if is_read { some(text) } else { none }
+  }
+}
+
+test "a week's notice runs out at midnight, even in the middle of a ride" {
+  var diary = Diary(1)
+  expect diary.book_party(8) is none
+  diary.play(3 * outing.length + 15_000)
+  while diary.now() < 2 * calendar.day - 1 { diary.play(1) }
+  expect diary.call_off_party(8) is none
+  var unbooked = copy diary
+  expect diary.book_party(8) is none
+
+  diary.play(3)
+  unbooked.play(3)
+  expect diary.now() == 2 * calendar.day and diary.finished_count() == 3
+  expect diary.call_off_party(8) == :too_late and diary.call_off_party(9) == :not_booked
+  expect unbooked.book_party(8) == :too_soon and unbooked.book_party(1) == :past
+  expect unbooked.book_party(9) is none
 }
