@@ -84,11 +84,37 @@ button[aria-pressed="true"], button[aria-pressed="true"]:hover { background: var
 .ending { color: var(--pencil); font-size: 0.9rem }
 .remark { color: var(--navy); font-size: 1.05rem; rotate: -0.7deg }
 
-.keeping { display: grid; font-size: 0.9rem; line-height: 1.25 }
+.keeping { display: grid; grid-template-columns: auto auto; align-items: center; font-size: 0.9rem; line-height: 1.25 }
+#trouble { grid-column: 1 / -1 }
 #trouble p { margin: 0 0 4px; color: var(--red); font-weight: 700 }
-.keeping button { justify-self: end; height: auto; min-height: 28px; padding: 0 6px; border-color: transparent; color: var(--pencil); font-size: inherit; text-decoration: underline }
+#plan { justify-self: start; padding-inline: 10px; border-color: var(--red); color: var(--red); font-weight: 700 }
+#plan + button { justify-self: end; height: auto; min-height: 28px; padding: 0 6px; border-color: transparent; color: var(--pencil); font-size: inherit; text-decoration: underline }
 dialog.confirm { border: 2px solid var(--ink); border-radius: var(--wonky); background: var(--paper); color: var(--ink) }
 .confirm-buttons .danger { border-color: var(--red); color: var(--red) }
+
+dialog.almanac { width: min(560px, 100vw - 8px); max-width: none; max-height: calc(100dvh - 8px); padding: 12px clamp(5px, 2vw, 16px); border: 2.5px solid var(--ink); border-top: 9px solid var(--red); border-radius: var(--wonky); background: var(--paper); color: var(--ink); line-height: 1.25 }
+.almanac > * { margin: 0 0 8px }
+.months { display: flex; align-items: center; gap: 6px }
+.months h2 { flex: 1; margin: 0; color: var(--navy); font-size: clamp(1.1rem, 5vw, 1.6rem); letter-spacing: 0; text-align: center; rotate: -1deg }
+.months small { color: var(--pencil); font-size: 0.85rem; font-weight: 400; white-space: nowrap }
+.months button { width: 40px; height: 40px; padding: 0 }
+.months button:last-child { border-color: transparent }
+/* February has a blank row, so that the buttons stay put from month to month. */
+.dates { display: grid; grid-template: repeat(5, 1fr) / repeat(7, minmax(0, 1fr)); gap: clamp(1px, 0.5vw, 4px); font-size: clamp(0.75rem, 3vw, 0.9rem) }
+.dates button { position: relative; display: flex; flex-direction: column; align-items: center; justify-content: start; gap: 0; min-width: 0; height: auto; min-height: 5.5em; padding: 1px; border: 1.5px solid var(--pencil); font-size: inherit; font-weight: 400; line-height: 1.1 }
+.dates button:nth-child(2n) { border-radius: 5px 13px 6px 12px / 12px 5px 14px 6px }
+.dates button:focus-visible { z-index: 1 }
+.dates b { align-self: start; min-width: 1.55em; border: 2px solid transparent; font-size: 1.2em }
+.dates time { color: var(--navy) }
+.dates em { color: var(--red); font-size: 0.85em; font-style: normal; font-weight: 700 }
+.dates .moon { position: absolute; top: 0.3em; right: 0.2em }
+.dates [aria-current] b, .ring { border: 2px solid var(--red); border-radius: 55% 45% 52% 48% / 46% 56% 44% 54%; color: var(--red) }
+.moon, .ring { width: 1em; height: 1em }
+.moon { border: 1.5px solid var(--ink); border-radius: 50% }
+.moon.new { background: #4b5578 }
+.moon.full { background: #fff0a8 }
+.legend { display: flex; flex-wrap: wrap; gap: 2px 10px; padding: 0; color: var(--pencil); font-size: 0.8rem }
+.legend li { display: flex; align-items: center; gap: 3px; margin: 0 }
 
 .bend { position: absolute; translate: -50% -50% }
 .bend button { gap: 0.15em; height: auto; min-height: 0; padding: 0.1em 0.35em; border-color: transparent; background: none; color: var(--navy); font-size: max(1.3cqw, 11px); font-weight: 700; line-height: 1.2; white-space: nowrap }

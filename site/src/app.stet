@@ -1,5 +1,6 @@
 import widgets/dialog { ConfirmDialog }
 import widgets/tooltips { Tooltips }
+import ./almanac { Almanac, PlanParty }
 import ./book
 import ./controls { Controls }
 import ./forecast { Forecast, YearEnd }
@@ -72,9 +73,10 @@ view Page() {
         <YearEnd/>
       }
       <Notebook/>
-      <Keeping/>
+      <Keeping><PlanParty/></Keeping>
     </aside>
     <Margin/>
+    if playback.is_planning { <Almanac/> }
     <Tooltips/>
     <ConfirmDialog/>
   </main>

@@ -20,6 +20,7 @@ fn command_for(pace: Pace) -> Command<Control> {
 }
 
 pub fn hear(event: KeyEvent) {
+  if playback.is_planning { return }
   control = @listener.press(event, [@pause, skip] + Pace.all.map(command_for)) else return
   match control {
     :toggle_pause => playback.toggle_pause()

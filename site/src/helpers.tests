@@ -4,7 +4,7 @@ import ./drawing/course { map_width }
 import ./drawing/felt
 import ./drawing/point { Point }
 import ./lettering/handwriting
-import ./rules/calendar { clock_text, date_text }
+import ./rules/calendar { Month, clock_text, date_name, date_text, month_of }
 import ./rules/tides { Tide }
 
 pub const frame = 250ms
@@ -48,6 +48,10 @@ pub fn skip_tides(tab: BrowserTab, count: Int) {
 }
 
 pub fn text_of(tab: BrowserTab, selector: Str) -> Text { tab.texts(css(selector)).join(" | ") }
+
+pub fn strokes(tab: BrowserTab) -> Int? {
+  (try tab.attribute(css("#fringe"), "aria-valuemax")).to_int()
+}
 
 // Where a point of the map is, in pixels from its corner.
 fn on_screen(tab: BrowserTab, spot: Point) -> Point {
@@ -215,4 +219,14 @@ pub fn hurry_to_july(tab: BrowserTab) {
 pub fn reopen_at(tab: BrowserTab, tide: Tide, beat: Int, rest: Str = `"flags":[]`) {
   tab.store(:local, "diary", "\{\"year\":1,\"played\":{tide * 36_000 + beat},{rest}}")
   reload(tab)
+}
+
+// The square of a date such as "17 March" in the open almanac, which is turned to that month.
+pub fn turn_to(tab: BrowserTab, name: Str) -> Text {
+  date = List.filled_by(365, date => date_name(date)).find(name) else panic("there's no {name}")
+  heading = text_of(tab, ".months h2")
+  shown = Month.all.find_where(month => heading.starts_with(month.title)) else panic("it isn't open")
+  months = Int(month_of(date)) - shown
+  for _ in 0..months.abs() { tab.click(if months > 0 { "Next month" } else { "Previous month" }) }
+  "#date-{date}"
 }

@@ -2,7 +2,8 @@
 import ./playback
 import ./shelf
 
-pub view Keeping() {
+// `children` share the button's row.
+pub view Keeping(children: view()) {
   <div class="keeping">
     <div id="trouble" role="status">
       if shelf.found is :unreadable {
@@ -12,6 +13,7 @@ pub view Keeping() {
         <p>"Your place isn't being kept: the browser won't store it."</p>
       }
     </div>
+    children()
     <button on.click={playback.offer_to_start_over()}>"Start over"</button>
   </div>
 }

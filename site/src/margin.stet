@@ -17,7 +17,7 @@ pub live picked = if @cursor is some(position) { book.page.finished().get(positi
 // The cursor never waits on an empty slot, where it would pick a ride that's still to come.
 tested claim (@cursor is none) == (@picked is none)
 
-live insight = insights.after(tides.first_of(playback.year) + playback.ride_count)
+pub live insight = insights.after(tides.first_of(playback.year) + playback.ride_count)
 
 task start_afresh {
   restart on playback.year, playback.ride_count == 0

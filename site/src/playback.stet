@@ -28,6 +28,9 @@ pub var is_paused =
 // miss.
 pub var is_lingering = false
 
+// Time and its keys wait while this is true.
+pub var is_planning = false
+
 // How long the calendar has really been running.
 pub var seconds = 0.0
 
@@ -45,7 +48,7 @@ pub live is_blur = @true_pace is :canter | :gallop and not @is_paused and not @i
 tested claim if @is_lingering { @ride.ending == :home and @next_tide != @ride.tide }
 
 task run_calendar {
-  run while not @is_paused and not @is_year_over and not offer_to_start_over.running
+  run while not @is_paused and not @is_year_over and not @is_planning and not offer_to_start_over.running
 
   var last_frame = (await Window.next_frame()).to_int_clamped()
   loop {
@@ -83,6 +86,12 @@ pub fn toggle_pause() {
   claim identical(book.page, old book.page)
 
   @is_paused = not @is_paused
+}
+
+pub fn set_planning(is_open: Bool) {
+  claim identical(book.page, old book.page)
+
+  @is_planning = is_open
 }
 
 pub fn set_pace(chosen: Pace) {

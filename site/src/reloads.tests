@@ -3,17 +3,13 @@ import test_tabs { BrowserTab, css, wait }
 import ./drawing/course
 import ./drawing/felt
 import ./helpers {
-  click_map, frame, hurry_to, open_paused, open_phone, play_for, reload, shows, skip_tides, text_of,
+  click_map, frame, hurry_to, open_paused, open_phone, play_for, reload, shows, skip_tides, strokes, text_of,
 }
 
 with test_tabs
 
 const no_flag = "Where will she sink? Click the river to plant a flag, or slide one."
 const no_score = "Click a bend's name to peek at its depth."
-
-fn strokes(tab: BrowserTab) -> Int? {
-  (try tab.attribute(css("#fringe"), "aria-valuemax")).to_int()
-}
 
 fn is_paused_at_a_stroll(tab: BrowserTab) -> Bool {
   tab.is_visible("Play") and text_of(tab, "[aria-pressed=true]") == "Stroll"

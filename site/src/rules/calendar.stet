@@ -33,6 +33,8 @@ pub table Month | title: Str  | first_day: Int | season: Season {
 
 pub fn Month.short_title(self) -> Text { @title.first_bytes(3) }
 
+pub fn Month.length(self) -> Int { (Month.all.get(Int(self) + 1)?.first_day else 365) - @first_day }
+
 pub fn new_year(year: Year) -> Time { (year - 1) * year_length }
 
 pub proof fn counts_from_new_year(time: Time, year: Year) {
@@ -46,6 +48,8 @@ pub fn month_at(time: Time) -> Month {
   Month.all.last_where(month => month.first_day <= day_of_year(time))
     else panic("January begins on day 0")
 }
+
+pub fn month_of(date: Date) -> Month { month_at(date * day) }
 
 // Gives a date such as "21 March".
 pub fn date_text(time: Time) -> Text {

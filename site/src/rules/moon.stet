@@ -48,6 +48,8 @@ pub proof fn is_no_further_than(time: Time, peak: Time) {
 // How long it has been since the moon was new.
 fn age(time: Time) -> Int { (time - first_new_moon).floor_mod(2 * fortnight) }
 
+pub fn is_full(time: Time) -> Bool { age(time) == fortnight }
+
 // This runs from 0 at new moon, through 0.5 at full moon, and up to 1.
 pub fn phase(time: Time) -> F64 { F64(age(time)) / F64(2 * fortnight) }
 

@@ -1,5 +1,5 @@
 // When each bore comes, and how tall it is.
-import ./calendar { Time, Year, day, hour, last_year, minute, new_year, year_length }
+import ./calendar { Date, Time, Year, day, hour, last_year, minute, new_year, year_length }
 import ./moon { fortnight }
 
 // Half a lunar day, which is 12 hours and 25 minutes.
@@ -37,6 +37,16 @@ pub fn count_in(year: Year) -> Int {
   claim 705 <= result <= 706
 
   first_from(new_year(year) + year_length) - first_of(year)
+}
+
+// When each of a date's bores comes.
+pub fn times_on(year: Year, date: Date) -> List<Time> {
+  claim every time: Time {
+    result.has(time) == ((time - first_bore) % interval == 0 and time / day == (year - 1) * 365 + date)
+  }
+
+  first = time_of(first_from(new_year(year) + date * day))
+  if first % day + interval < day { [first, first + interval] } else { [first] }
 }
 
 // How far it is to the nearest equinox, which in late December is next year's.
