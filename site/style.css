@@ -92,7 +92,8 @@ button[aria-pressed="true"], button[aria-pressed="true"]:hover { background: var
 dialog.confirm { border: 2px solid var(--ink); border-radius: var(--wonky); background: var(--paper); color: var(--ink) }
 .confirm-buttons .danger { border-color: var(--red); color: var(--red) }
 
-dialog.almanac { width: min(560px, 100vw - 8px); max-width: none; max-height: calc(100dvh - 8px); padding: 12px clamp(5px, 2vw, 16px); border: 2.5px solid var(--ink); border-top: 9px solid var(--red); border-radius: var(--wonky); background: var(--paper); color: var(--ink); line-height: 1.25 }
+/* It hangs from its top, so that the dates don't move as the list of parties grows. */
+dialog.almanac { --drop: max(4px, 50dvh - 340px); margin-top: var(--drop); width: min(560px, 100vw - 8px); max-width: none; max-height: calc(100dvh - var(--drop) - 4px); scroll-padding-bottom: 3rem; padding: 12px clamp(5px, 2vw, 16px); border: 2.5px solid var(--ink); border-top: 9px solid var(--red); border-radius: var(--wonky); background: var(--paper); color: var(--ink); line-height: 1.25 }
 .almanac > * { margin: 0 0 8px }
 .months { display: flex; align-items: center; gap: 6px }
 .months h2 { flex: 1; margin: 0; color: var(--navy); font-size: clamp(1.1rem, 5vw, 1.6rem); letter-spacing: 0; text-align: center; rotate: -1deg }
@@ -101,7 +102,7 @@ dialog.almanac { width: min(560px, 100vw - 8px); max-width: none; max-height: ca
 .months button:last-child { border-color: transparent }
 /* February has a blank row, so that the buttons stay put from month to month. */
 .dates { display: grid; grid-template: repeat(5, 1fr) / repeat(7, minmax(0, 1fr)); gap: clamp(1px, 0.5vw, 4px); font-size: clamp(0.75rem, 3vw, 0.9rem) }
-.dates button { position: relative; display: flex; flex-direction: column; align-items: center; justify-content: start; gap: 0; min-width: 0; height: auto; min-height: 5.5em; padding: 1px; border: 1.5px solid var(--pencil); font-size: inherit; font-weight: 400; line-height: 1.1 }
+.dates button { position: relative; display: flex; flex-direction: column; align-items: center; justify-content: start; gap: 0; min-width: 0; height: auto; min-height: 6.4em; padding: 1px; border: 1.5px solid var(--pencil); font-size: inherit; font-weight: 400; line-height: 1.1 }
 .dates button:nth-child(2n) { border-radius: 5px 13px 6px 12px / 12px 5px 14px 6px }
 .dates button:focus-visible { z-index: 1 }
 .dates b { align-self: start; min-width: 1.55em; border: 2px solid transparent; font-size: 1.2em }
@@ -115,6 +116,13 @@ dialog.almanac { width: min(560px, 100vw - 8px); max-width: none; max-height: ca
 .moon.full { background: #fff0a8 }
 .legend { display: flex; flex-wrap: wrap; gap: 2px 10px; padding: 0; color: var(--pencil); font-size: 0.8rem }
 .legend li { display: flex; align-items: center; gap: 3px; margin: 0 }
+.dates svg, .legend svg { flex: none; width: 1em; height: 1em; color: var(--red) }
+/* In a short window it stays in sight, whichever date was pressed. */
+#notice { position: sticky; bottom: -12px; z-index: 2; min-height: 2lh; background: var(--paper); color: var(--red); font-size: 0.95rem; font-weight: 700 }
+.almanac h3 { margin: 0; font-size: 0.9rem; font-weight: 400; letter-spacing: 0 }
+.almanac .booked { display: grid; grid-template-columns: repeat(3, 1fr); gap: 4px; margin: 4px 0 0; padding: 0; outline: none; font-size: 0.9rem }
+.booked li { display: flex; flex-wrap: wrap; align-items: center; justify-content: center; margin: 0; padding: 2px 0; border-radius: var(--wonky); background: var(--highlighter); white-space: nowrap }
+.booked button { height: 32px; min-height: 0; padding: 0 6px; border: 0; background: none; font-size: inherit; text-decoration: underline }
 
 .bend { position: absolute; translate: -50% -50% }
 .bend button { gap: 0.15em; height: auto; min-height: 0; padding: 0.1em 0.35em; border-color: transparent; background: none; color: var(--navy); font-size: max(1.3cqw, 11px); font-weight: 700; line-height: 1.2; white-space: nowrap }

@@ -1,5 +1,8 @@
-import test_tabs { BrowserTab, css, wait }
-import ./helpers { open_paused, reopen_at, strokes, text_of, turn_to }
+import test_tabs { BrowserTab, css, open_blank_tab, wait }
+import ./helpers {
+  book_parties, open_paused, parties_booked, press_date, reload, reopen_at, skip_tides, strokes,
+  text_of, turn_to,
+}
 
 with test_tabs
 
@@ -80,4 +83,90 @@ test "the keys move by a day, a week or a month, and stay in the year" {
 
   tab.press("escape")
   expect tab.is_focused("Plan a party")
+}
+
+test "three parties can be booked, each a week off and a week apart, and a reload keeps them" {
+  set_time_limit(120s)
+  tab = open_paused()
+  tab.click("Plan a party")
+  for (date, answer) in [
+    ("7 January", "7 January is too soon. The village needs seven days' notice."),
+    ("8 January", "The village is invited for 8 January!"),
+    ("14 January", "14 January is too near the party on 8 January. Keep them seven days apart."),
+    ("15 January", "The village is invited for 15 January!"),
+    ("31 December", "The village is invited for 31 December!"),
+    ("17 March", "All three of this year's parties are used."),
+  ] {
+    kept = tab.stored(:local, "diary")
+    expect press_date(tab, date) == answer
+    expect (tab.stored(:local, "diary") != kept) == answer.contains("invited")
+  }
+
+  tab.click("Call off 31 December")
+  expect text_of(tab, "#notice") == "The party on 31 December is called off."
+  expect text_of(tab, ".almanac h3") == "Parties booked: 2 of 3"
+
+  // The button that had the focus has gone, but the keys still wait.
+  tab.press("n")
+  expect press_date(tab, "17 March") == "The village is invited for 17 March!"
+
+  reload(tab)
+  expect parties_booked(tab) == "8 January | 15 January | 17 March" and strokes(tab) == 0
+  tab.click("Plan a party")
+  expect text_of(tab, ".dates [aria-pressed=true]:has(svg) b") == "8 | 15"
+}
+
+test "a party can be called off until it's six dates away, and a reload doesn't change that" {
+  set_time_limit(120s)
+  too_late = "It's too late to call off 9 January. That takes seven days' notice."
+  tab = open_paused()
+  book_parties(tab, ["9 January"])
+  skip_tides(tab, 3)
+  expect text_of(tab, "#date, #clock") == "2 January | 22:05, year 1"
+  tab.click("Plan a party")
+  expect press_date(tab, "9 January") == "The party on 9 January is called off."
+  expect press_date(tab, "9 January") == "The village is invited for 9 January!"
+  tab.click("Close")
+
+  skip_tides(tab, 1)
+  expect text_of(tab, "#date, #clock") == "3 January | 10:30, year 1"
+  tab.click("Plan a party")
+  expect press_date(tab, "9 January") == too_late
+  reload(tab)
+  tab.click("Plan a party")
+  tab.click("Call off 9 January")
+  expect text_of(tab, "#notice, .booked strong") == "{too_late} | 9 January"
+  expect press_date(tab, "2 January") == "2 January has been and gone."
+}
+
+test "the keyboard can book a party and call it off" {
+  tab = open_paused()
+  tab.press_in("Plan a party", "enter")
+  for key in ["down", "enter", "pagedown", "space"] { tab.press(key) }
+  expect text_of(tab, ".booked strong") == "8 January | 8 February"
+  for key in ["tab", "enter"] { tab.press(key) }
+  expect text_of(tab, ".booked strong") == "8 February"
+}
+
+test "a finger can book on the smallest phone, where every square holds its words" {
+  set_time_limit(120s)
+  tab = open_blank_tab()
+  tab.add_touch_screen()
+  tab.resize(320, 568)
+  tab.set_frame_rate(4)
+  tab.visit("/")
+  reopen_at(tab, 470, 4_000)
+  tab.tap("Plan a party")
+  for date in ["16 September", "30 September", "23 September"] { tab.tap(css(turn_to(tab, date))) }
+  expect text_of(tab, ".booked strong") == "16 September | 23 September | 30 September"
+
+  expect not tab.overflows_horizontally(css(".almanac"))
+  for date in 243..273 { expect not tab.overflows_horizontally(css("#date-{date}")) }
+  for box in tab.bounding_boxes(css(".months button, .dates button, #notice")) {
+    expect box.x >= 0.0 and box.x + box.width <= 320.0 and box.width >= 39.0
+    expect box.y >= 0.0 and box.y + box.height <= 568.0
+  }
+
+  tab.tap("Close")
+  expect tab.count(css(".almanac")) == 0
 }

@@ -25,6 +25,8 @@ claim never uses Diary.new except [
 
 claim never uses Diary.play except [book.play, book.skip_ahead]
 claim never uses Diary.plant_flag except [book.plant_flag]
+claim never uses Diary.book_party except [book.book_party]
+claim never uses Diary.call_off_party except [book.call_off_party]
 claim never uses Diary.from_text except [shelf.make_out]
 
 // Nothing is kept but the page that's open.
@@ -36,6 +38,8 @@ claim never uses shelf.keep except [
   book.skip_ahead,
   book.turn_page,
   book.plant_flag,
+  book.book_party,
+  book.call_off_party,
   book.start_over,
 ]
 
@@ -49,6 +53,10 @@ claim before book.start_over() { dialog.confirm returned true }
 // Only the river and the slider plant flags, and only the button at the year's end turns the page.
 claim never uses book.plant_flag except [RiverMap, Forecast]
 claim never uses book.turn_page except [YearEnd]
+
+// Only the almanac books a party, or calls one off.
+claim never uses book.book_party except [Almanac]
+claim never uses book.call_off_party except [Almanac]
 
 task learn_to_write { handwriting.install() }
 

@@ -1,7 +1,8 @@
 // The page of the diary that's open. Only a var's own file can assign it, so keep tasks and views
-// out of this one, and give each function a claim. Each ends by putting the page on the shelf, so
+// out of this one, and give each function a claim. Each change ends with the page on the shelf, so
 // nothing is ever drawn that a reload could take back.
-import ./rules/calendar
+import ./rules/bookings { Refusal }
+import ./rules/calendar { Date }
 import ./rules/diary { Diary }
 import ./rules/river { Step }
 import ./shelf
@@ -48,6 +49,36 @@ pub fn plant_flag(step: Step) {
 
   @page.plant_flag(step)
   shelf.keep(@page)
+}
+
+pub fn book_party(date: Date) -> Refusal? {
+  claim diary.only_rebooks(old @page, @page, date)
+  claim if result is none {
+    date - (old @page).today() >= 7 and @page.parties.dates.has(date)
+  } else {
+    identical(@page, old @page)
+  }
+
+  claim if result is none { shelf.is_refused or shelf.latest == @page.to_text() }
+
+  refusal = @page.book_party(date)
+  if refusal is none { shelf.keep(@page) }
+  refusal
+}
+
+pub fn call_off_party(date: Date) -> Refusal? {
+  claim diary.only_rebooks(old @page, @page, date)
+  claim if result is none {
+    date - (old @page).today() >= 7 and not @page.parties.dates.has(date)
+  } else {
+    identical(@page, old @page)
+  }
+
+  claim if result is none { shelf.is_refused or shelf.latest == @page.to_text() }
+
+  refusal = @page.call_off_party(date)
+  if refusal is none { shelf.keep(@page) }
+  refusal
 }
 
 pub fn start_over() {

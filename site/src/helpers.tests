@@ -230,3 +230,22 @@ pub fn turn_to(tab: BrowserTab, name: Str) -> Text {
   for _ in 0..months.abs() { tab.click(if months > 0 { "Next month" } else { "Previous month" }) }
   "#date-{date}"
 }
+
+// Presses a date in the open almanac, and gives what it says to that.
+pub fn press_date(tab: BrowserTab, name: Str) -> Text {
+  tab.click(css(turn_to(tab, name)))
+  text_of(tab, "#notice")
+}
+
+pub fn book_parties(tab: BrowserTab, names: [Str]) {
+  tab.click("Plan a party")
+  for name in names { expect press_date(tab, name) == "The village is invited for {name}!" }
+  tab.click("Close")
+}
+
+pub fn parties_booked(tab: BrowserTab) -> Text {
+  tab.click("Plan a party")
+  names = text_of(tab, ".booked strong")
+  tab.click("Close")
+  names
+}

@@ -33,7 +33,10 @@ pub table Month | title: Str  | first_day: Int | season: Season {
 
 pub fn Month.short_title(self) -> Text { @title.first_bytes(3) }
 
-pub fn Month.length(self) -> Int { (Month.all.get(Int(self) + 1)?.first_day else 365) - @first_day }
+pub fn Month.dates(self) -> List<Date> {
+  end = Month.all.get(Int(self) + 1)?.first_day else 365
+  List.filled_by(end - @first_day, days => Date(@first_day + days))
+}
 
 pub fn new_year(year: Year) -> Time { (year - 1) * year_length }
 
