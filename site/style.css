@@ -77,12 +77,14 @@ button[aria-pressed="true"], button[aria-pressed="true"]:hover { background: var
 .slip label { gap: 2px; color: var(--red); font-size: inherit }
 .slip input { width: 100% }
 #verdict { color: var(--navy) }
+#parties { font-weight: 700 }
 
 .notebook { flex: 1; display: grid; align-content: start; gap: 9px; min-height: 0; padding-bottom: 20px; overflow: hidden auto; scrollbar-width: thin; mask: linear-gradient(to top, transparent, black 24px) }
 .notebook article { padding-left: 8px; border-left: 5px solid; border-radius: 4px }
 .notebook h3 { display: flex; justify-content: space-between; margin: 0; padding-right: 4px; font-size: 0.9rem; font-weight: 400; letter-spacing: 0 }
 .ending { color: var(--pencil); font-size: 0.9rem }
 .remark { color: var(--navy); font-size: 1.05rem; rotate: -0.7deg }
+.remark.party { color: var(--red) }
 
 .keeping { display: grid; grid-template-columns: auto auto; align-items: center; font-size: 0.9rem; line-height: 1.25 }
 #trouble { grid-column: 1 / -1 }

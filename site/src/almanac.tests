@@ -112,6 +112,7 @@ test "three parties can be booked, each a week off and a week apart, and a reloa
 
   reload(tab)
   expect parties_booked(tab) == "8 January | 15 January | 17 March" and strokes(tab) == 0
+  expect text_of(tab, "#parties p") == "Next party: 8 January."
   tab.click("Plan a party")
   expect text_of(tab, ".dates [aria-pressed=true]:has(svg) b") == "8 | 15"
 }

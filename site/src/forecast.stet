@@ -1,8 +1,9 @@
 // What's known about the next bore, and the flag that's been planted for it.
 import ./book
 import ./playback
-import ./rules/calendar { clock_text, date_text }
+import ./rules/calendar { clock_text, date_name, date_text }
 import ./rules/guesses
+import ./rules/parties
 import ./rules/rides { Bore, least_wave }
 import ./rules/river { Step, distance_text, home }
 
@@ -36,6 +37,7 @@ pub view Forecast(bore: Bore) {
       />
     </label>
     <Verdict/>
+    <PartyNews/>
   </section>
 }
 
@@ -57,6 +59,7 @@ pub view YearEnd() {
       <h2>"That's the year's last bore"</h2>
     }
     <Verdict/>
+    <PartyNews/>
   </section>
 }
 
@@ -68,4 +71,11 @@ view Verdict() {
       "Click a bend's name to peek at its depth."
     }
   </p>
+}
+
+view PartyNews() {
+  <div id="parties" role="status">
+    if parties.next(book.page) is some(date) { <p>"Next party: {date_name(date)}."</p> }
+    if not playback.outcomes.is_empty() { <p>{parties.score_text(playback.outcomes)}</p> }
+  </div>
 }

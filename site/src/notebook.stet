@@ -39,6 +39,11 @@ view Entry(ride: Ride) {
       "{date_text(time)}, {clock_text(time)} " <strong>{distance_text(ride.distance)}</strong>
     </h3>
     <p class="ending">{remarks.summary(ride)}</p>
-    <p class="remark">{remarks.remark(ride)}</p>
+    <p class="remark">{remarks.remark(ride, has_guests: book.page.has_guests(ride.tide))}</p>
+    for earlier, outcome in playback.outcomes key outcome.tide {
+      if outcome.tide == ride.tide {
+        <p class="remark party">{remarks.party_remark(outcome.is_triumph, earlier)}</p>
+      }
+    }
   </article>
 }

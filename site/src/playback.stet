@@ -3,6 +3,7 @@ import widgets/dialog
 import ./book
 import ./rules/diary
 import ./rules/outing
+import ./rules/parties
 import ./shelf
 
 pub table Pace | label: Str | beats_a_millisecond: Int | meaning: Str {
@@ -40,6 +41,7 @@ pub live now = book.page.now()
 live ride = book.page.current()
 pub live next_tide = book.page.next_tide()
 pub live next_flag = if @next_tide is some(tide) { book.page.flag_for(tide) } else { none }
+pub live outcomes = parties.settled(book.page)
 pub live is_year_over = book.page.is_over()
 live true_pace = if @is_lingering { Pace.stroll } else { @pace }
 pub live is_blur = @true_pace is :canter | :gallop and not @is_paused and not @is_year_over

@@ -239,6 +239,23 @@ pub fn Diary.call_off_party(edit self, date: Date) -> Refusal? {
   @parties.remove(date, @today())
 }
 
+// Whether the village turns out for this bore: it comes on a party's date, and no earlier one that
+// day takes her home.
+pub fn Diary.has_guests(self, tide: Tide) -> Bool {
+  spec date = tides.date_of(tide)
+  claim if 0 <= tide - tides.first_of(@year) < tides.count_in(@year) {
+    result == (@parties.dates.has(date) and every ride in @plan {
+      if ride.tide < tide and tides.date_of(ride.tide) == date { ride.ending != :home }
+    })
+  }
+
+  if not @parties.dates.has(tides.date_of(tide)) { return false }
+
+  // No date has three bores.
+  before = @plan.get(tide - tides.first_of(@year) - 1) else return true
+  before.ending != :home or tides.date_of(before.tide) != tides.date_of(tide)
+}
+
 pub fn Diary.turn_page(edit self) {
   claim if (old self).is_over() and old @year < 9999 {
     @year == old @year + 1 and identical(self, Diary(@year))

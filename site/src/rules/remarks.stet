@@ -46,12 +46,16 @@ fn mood_after(ride: Ride) -> Mood {
   }
 }
 
-fn lines_for(mood: Mood) -> List<Text> {
+fn lines_for(mood: Mood, has_guests: Bool) -> List<Text> {
   match mood {
     :triumphant => [
       "Stepped off into my own rhubarb. Kettle on!",
       "All the way! Waved at every single cow.",
-      "Door to door. Nobody saw but the cat.",
+      if has_guests {
+        "Door to door, and everybody saw."
+      } else {
+        "Door to door. Nobody saw but the cat."
+      },
       "Landed on the lawn. Didn't know what to do with my legs.",
       "No walk today! The cows will be worried.",
     ]
@@ -142,7 +146,18 @@ fn in_season(season: Season) -> List<Text> {
 }
 
 // She goes through her lines in turn, so as not to say the same thing twice running.
-pub fn remark(ride: Ride) -> Text {
-  lines = lines_for(mood_after(ride))
+pub fn remark(ride: Ride, has_guests: Bool = false) -> Text {
+  lines = lines_for(mood_after(ride), has_guests)
   lines[ride.tide % lines.size]
+}
+
+// She has different words for each of a year's three parties. `earlier` counts those before this
+// one.
+pub table party_remark(is_triumph: Bool, earlier: Int) -> Str {
+  true  | 0 => "The party was a triumph! The vicar threw his hat in the river."
+  true  | 1 => "A triumph of a party. Was carried twice round the rhubarb."
+  true  | _ => "On time for my own party. A triumph! Ate cake in the wetsuit."
+  false | 0 => "The party was a washout. They saved me a damp sausage roll."
+  false | 1 => "A washout of a party. Everyone was very nice, which was worse."
+  false | _ => "Missed my own party. A washout. The cat had the trifle."
 }

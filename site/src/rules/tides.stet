@@ -23,6 +23,10 @@ pub type Tide = Int where 0 <= it <= last_year * year_length / interval + 100
 // When the bore passes the slipway.
 pub fn time_of(tide: Tide) -> Time { first_bore + tide * interval }
 
+pub fn date_of(tide: Tide) -> Date { calendar.day_of_year(time_of(tide)) }
+
+pub fn is_last_of_its_date(tide: Tide) -> Bool { time_of(tide) % day + interval >= day }
+
 // The first bore that comes at this time or after it.
 fn first_from(time: Time) -> Tide {
   require time <= last_year * year_length
@@ -45,8 +49,8 @@ pub fn times_on(year: Year, date: Date) -> List<Time> {
     result.has(time) == ((time - first_bore) % interval == 0 and time / day == (year - 1) * 365 + date)
   }
 
-  first = time_of(first_from(new_year(year) + date * day))
-  if first % day + interval < day { [first, first + interval] } else { [first] }
+  first = first_from(new_year(year) + date * day)
+  if is_last_of_its_date(first) { [time_of(first)] } else { [time_of(first), time_of(first + 1)] }
 }
 
 // How far it is to the nearest equinox, which in late December is next year's.

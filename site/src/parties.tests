@@ -1,0 +1,73 @@
+// The day of a party, and what's left of it afterward.
+import test_tabs { BrowserTab, becomes_true, css, wait }
+import ./helpers {
+  book_parties, frame, hurry_to, open_paused, parties_booked, play_for, press_date, reload,
+  reopen_at, skip_tides, strokes, text_of,
+}
+
+with test_tabs
+
+fn news(tab: BrowserTab) -> Text { text_of(tab, "#parties p") }
+
+fn newest_entry(tab: BrowserTab) -> Text { text_of(tab, "article:first-of-type h3") }
+
+test "a washout is settled as the date's last ride ends, and still counts as one of the three" {
+  set_time_limit(120s)
+  tab = open_paused()
+  book_parties(tab, ["9 January"])
+  skip_tides(tab, 15)
+  play_for(tab, "Stroll", 6s)
+  expect newest_entry(tab) == "9 January, 03:58 7.9 km"
+  expect news(tab) == "Next party: 9 January." and text_of(tab, ".party") == ""
+
+  skip_tides(tab, 1)
+  play_for(tab, "Stroll", 5s)
+  expect news(tab) == "Next party: 9 January." and strokes(tab) == 16
+  play_for(tab, "Dawdle", frame)
+  expect newest_entry(tab) == "9 January, 16:23 6.3 km"
+  expect news(tab) == "Triumphs: 0 of 1 party."
+  remark = "The party was a washout. They saved me a damp sausage roll."
+  expect text_of(tab, ".party") == remark and text_of(tab, "article:first-of-type .party") == remark
+
+  tab.press_in(css("#fringe"), "left")
+  expect text_of(tab, ".notebook h2, .party") == "Looking back | {remark}"
+  tab.press("left")
+  expect text_of(tab, ".notebook h2, .party") == "Looking back"
+
+  book_parties(tab, ["16 January", "23 January"])
+  expect news(tab) == "Next party: 16 January. | Triumphs: 0 of 1 party."
+  tab.click("Plan a party")
+  expect press_date(tab, "30 January") == "All three of this year's parties are used."
+}
+
+test "a new page has no parties, a ride home after midnight counts, and Start over clears them" {
+  set_time_limit(300s)
+  tab = open_paused()
+  book_parties(tab, ["17 March"])
+  tab.click("Gallop")
+  expect becomes_true(90s, () => tab.is_visible("Turn the page"))
+  tab.click("Pause")
+  expect news(tab) == "Triumphs: 1 of 1 party."
+  tab.click("Turn the page")
+  expect news(tab) == ""
+  tab.click("Plan a party")
+  expect text_of(tab, ".dates button:has(.full) b, .almanac h3") == "7 | Parties booked: 0 of 3"
+  tab.click("Close")
+
+  book_parties(tab, ["5 April"])
+  skip_tides(tab, 183)
+  expect newest_entry(tab) == "5 April, 10:41 19.9 km" and news(tab) == "Next party: 5 April."
+  play_for(tab, "Stroll", 10250ms)
+  expect text_of(tab, "#date") == "6 April" and news(tab) == "Next party: 5 April."
+  play_for(tab, "Stroll", frame)
+  expect newest_entry(tab) == "5 April, 23:07 20.0 km"
+  expect text_of(tab, "#date, #clock") == "6 April | 00:47, year 2"
+  expect news(tab) == "Triumphs: 1 of 1 party."
+  expect text_of(tab, ".party").starts_with("The party was a triumph!")
+
+  book_parties(tab, ["30 September"])
+  tab.click("Start over")
+  tab.click("Yes")
+  reload(tab)
+  expect news(tab) == "" and parties_booked(tab) == ""
+}
