@@ -72,7 +72,13 @@ view Page() {
     </header>
     <RiverMap/>
     if playback.is_lingering {
-      <p class="whisper" role="status">"Slowing down. You'll want to see this one."</p>
+      <p class="whisper" role="status">
+        if playback.has_guests {
+          "Slowing down for the party."
+        } else {
+          "Slowing down. You'll want to see this one."
+        }
+      </p>
     }
     <aside class="notes">
       if playback.next_tide is some(tide) {

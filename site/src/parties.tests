@@ -71,3 +71,50 @@ test "a new page has no parties, a ride home after midnight counts, and Start ov
   reload(tab)
   expect news(tab) == "" and parties_booked(tab) == ""
 }
+
+const for_the_party = "Slowing down for the party."
+
+test "a gallop slows for each party's rides and the first ride home, and for nothing else" {
+  set_time_limit(400s)
+  tab = open_paused()
+  book_parties(tab, ["2 March", "17 March", "27 September"])
+  tab.click("Gallop")
+  for (date, time, distance, words) in [
+    ("2 March", "10:27", "19.6", for_the_party),
+    ("2 March", "22:52", "19.9", for_the_party),
+    ("3 March", "11:17", "20.0", "Slowing down. You'll want to see this one."),
+    ("17 March", "10:38", "20.0", for_the_party),
+    ("27 September", "12:21", "19.8", for_the_party),
+  ] {
+    while not tab.is_visible(css(".whisper")) { wait(frame) }
+    expect text_of(tab, "#date, #clock, .whisper") == "{date} | {time}, year 1 | {words}"
+    wait(10750ms)
+    expect newest_entry(tab) == "{date}, {time} {distance} km" and tab.is_visible(words)
+    wait(frame)
+    expect not tab.is_visible(css(".whisper"))
+  }
+
+  while not tab.is_visible("Turn the page") {
+    wait(frame)
+    expect not tab.is_visible(css(".whisper"))
+  }
+
+  expect news(tab) == "Triumphs: 1 of 3 parties."
+  expect text_of(tab, "#totals") == "She caught 705 bores, surfed 8,696 km, and got home 10 times."
+}
+
+test "choosing a pace or Next tide cuts the slowing short, until the party's next ride" {
+  set_time_limit(120s)
+  tab = open_paused()
+  book_parties(tab, ["9 January"])
+  tab.click("Gallop")
+  wait(1250ms)
+  for time in ["03:58", "16:23"] {
+    expect text_of(tab, "#clock, .whisper") == "{time}, year 1 | {for_the_party}"
+    tab.click(if time == "03:58" { "Gallop" } else { "Next tide" })
+    expect not tab.is_visible(css(".whisper"))
+    wait(frame)
+  }
+
+  expect text_of(tab, "#date, .whisper") == "11 January" and news(tab) == "Triumphs: 0 of 1 party."
+}

@@ -4,6 +4,7 @@ import ./book
 import ./rules/diary
 import ./rules/outing
 import ./rules/parties
+import ./rules/tides { Tide }
 import ./shelf
 
 pub table Pace | label: Str | beats_a_millisecond: Int | meaning: Str {
@@ -25,8 +26,8 @@ pub var pace = Pace.stroll
 pub var is_paused =
   shelf.found is not :nothing or Window.matches_media("(prefers-reduced-motion: reduce)")
 
-// A hurried calendar drops to a stroll for the year's first ride home, which it would be a shame to
-// miss.
+// A hurried calendar drops to a stroll for the year's first ride home and for each party, which it
+// would be a shame to miss.
 pub var is_lingering = false
 
 // Time and its keys wait while this is true.
@@ -41,13 +42,14 @@ pub live now = book.page.now()
 live ride = book.page.current()
 pub live next_tide = book.page.next_tide()
 pub live next_flag = if @next_tide is some(tide) { book.page.flag_for(tide) } else { none }
+pub live has_guests = book.page.has_guests(@ride.tide)
 pub live outcomes = parties.settled(book.page)
 pub live is_year_over = book.page.is_over()
 live true_pace = if @is_lingering { Pace.stroll } else { @pace }
 pub live is_blur = @true_pace is :canter | :gallop and not @is_paused and not @is_year_over
 
 // The page says when it's lingering, which would give away a ride that could still be flagged.
-tested claim if @is_lingering { @ride.ending == :home and @next_tide != @ride.tide }
+tested claim if @is_lingering { (@ride.ending == :home or @has_guests) and @next_tide != @ride.tide }
 
 task run_calendar {
   run while not @is_paused and not @is_year_over and not @is_planning and not offer_to_start_over.running
@@ -62,6 +64,10 @@ task run_calendar {
   }
 }
 
+fn sooner(one: Size?, other: Size?) -> Size? {
+  min(one else return other, other else return one)
+}
+
 fn play(beats: Size) {
   claim diary.only_plays_on(old book.page, book.page)
 
@@ -73,8 +79,15 @@ fn play(beats: Size) {
     @is_lingering and book.page.beat() == outing.launch and book.page.current().ending == :home
   }
 
+  // Nor does it run past a party's ride.
+  claim every tide: Tide {
+    if is_fast and diary.has_headed_for_a_party(book.page, tide) and not diary.has_headed_for_a_party(old book.page, tide) {
+      @is_lingering and book.page.beat() == outing.launch and book.page.current().tide == tide
+    }
+  }
+
   is_hurried = @pace is :trot | :canter | :gallop
-  if is_hurried and book.page.beats_to_homecoming() is some(to_go) and to_go <= beats {
+  if is_hurried and sooner(book.page.beats_to_homecoming(), book.page.beats_to_party()) is some(to_go) and to_go <= beats {
     book.play(to_go)
     @is_lingering = true
     return

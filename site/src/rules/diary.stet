@@ -71,6 +71,11 @@ pub spec fn has_headed_home(page: Diary) -> Bool {
   }
 }
 
+// She has set off on this bore of the page's year, and it has guests.
+pub spec fn has_headed_for_a_party(page: Diary, tide: Tide) -> Bool {
+  tide >= tides.first_of(page.year) and has_begun(page, tide) and page.has_guests(tide)
+}
+
 // Nothing has changed but the flag for the next bore.
 pub spec fn only_flags_the_next(was: Diary, now: Diary) -> Bool {
   identical(now, Diary { ..was, flags: now.flags }) and every tide: Tide {
@@ -254,6 +259,23 @@ pub fn Diary.has_guests(self, tide: Tide) -> Bool {
   // No date has three bores.
   before = @plan.get(tide - tides.first_of(@year) - 1) else return true
   before.ending != :home or tides.date_of(before.tide) != tides.date_of(tide)
+}
+
+// How long it is until she next sets off on a ride that has guests.
+pub fn Diary.beats_to_party(self) -> Size? {
+  claim if result is some(beats) {
+    beats > 0 and (@played + beats) % outing.length == outing.launch
+      and @plan.get((@played + beats) / outing.length) is some(ride) and @has_guests(ride.tide)
+  }
+
+  claim every i in 0..@plan.size {
+    spec launch = i * outing.length + outing.launch
+    if launch > @played and @has_guests(@plan[i].tide) { result is some(beats) and @played + beats <= launch }
+  }
+
+  next = try @next_tide()
+  index = try @plan.find_where(ride => ride.tide >= next and @has_guests(ride.tide))
+  index * outing.length + outing.launch - @played
 }
 
 pub fn Diary.turn_page(edit self) {
