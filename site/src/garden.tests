@@ -2,7 +2,7 @@
 import test_tabs { css, open_blank_tab, wait }
 import ./drawing/course { map_width }
 import ./drawing/point { Point }
-import ./helpers { click_map, frame, hurry_to, open_paused, text_of }
+import ./helpers { click_map, frame, hurry_to, open_paused, reopen_at, text_of }
 
 with test_tabs
 
@@ -62,4 +62,22 @@ test "a finger on the first letter of the words plants the flag, and doesn't pee
   tab.finger_down(css(".map"), 1052.0 * zoom, 434.0 * zoom)
   tab.finger_up()
   expect text_of(tab, "#flag") == "Your flag is at 20.0 km."
+}
+
+test "all the ink of a party counts as home, whether the guests wait or droop" {
+  set_time_limit(300s)
+  tab = open_paused()
+  reopen_at(tab, 16, each(4_000, 15_000), rest: `"flags":[],"parties":[8]`)
+  zoom = tab.bounding_box(css(".map")).width / map_width
+  var missed = List<(Int, Int)>()
+  for x in 1020..1200 by 3 {
+    for y in 266..445 by 3 {
+      spot = Point(F64(x), F64(y))
+      if course.step_under(spot) == 200 { continue }
+      if tab.color_at(css("#action"), spot.x * zoom, spot.y * zoom).a > 200 { missed.push((x, y)) }
+    }
+  }
+
+  expect tab.color_at(css("#action"), 1066.0 * zoom, 390.0 * zoom).a > 200
+  expect missed == []
 }

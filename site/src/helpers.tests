@@ -154,7 +154,7 @@ pub fn read_canvas(
 pub const lawn = Point(1084.0, 366.0)
 
 // Whether the flags, which are drawn over everything else, leave a box of the map alone.
-fn is_unflagged(tab: BrowserTab, middle: Point, half_width: Int, half_height: Int) -> Bool {
+pub fn is_unflagged(tab: BrowserTab, middle: Point, half_width: Int, half_height: Int) -> Bool {
   for right in -half_width..=half_width by 6 {
     for down in -half_height..=half_height by 6 {
       if map_color(tab, "#markers", middle.moved(F64(right), F64(down))).a > 0 { return false }

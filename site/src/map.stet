@@ -28,6 +28,7 @@ live frame = Frame {
   now: playback.now,
   seconds: playback.seconds,
   is_blur: @pictured.is_blur,
+  guests: @pictured.guests,
 }
 
 live marked = Markers {

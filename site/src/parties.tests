@@ -1,13 +1,29 @@
 // The day of a party, and what's left of it afterward.
 import test_tabs { BrowserTab, becomes_true, css, wait }
+import ./drawing/point { Point }
 import ./helpers {
-  book_parties, frame, hurry_to, open_paused, parties_booked, play_for, press_date, reload,
-  reopen_at, skip_tides, strokes, text_of,
+  book_parties, click_map, expect_clear_homecoming, frame, is_unflagged, lawn, map_color,
+  open_paused, parties_booked, play_for, press_date, reload, reopen_at, skip_tides, strokes,
+  text_of,
 }
 
 with test_tabs
 
 fn news(tab: BrowserTab) -> Text { text_of(tab, "#parties p") }
+
+// The guests are told by their coats, and their mood by whether a head is bowed or an arm raised.
+fn guests(tab: BrowserTab) -> Text {
+  coats = [(1066, 388), (1087, 395), (1109, 385), (1131, 393), (1153, 386), (1175, 391)]
+  pennant = (1161, 295)
+  if not has_ink(tab, pennant) and not coats.any(coat => has_ink(tab, coat)) { return "none" }
+  expect has_ink(tab, pennant) and coats.all(coat => has_ink(tab, coat))
+  if not has_ink(tab, (1066, 370)) { return "drooping" }
+  if has_ink(tab, (1185, 374)) or has_ink(tab, (1186, 374)) { "cheering" } else { "waiting" }
+}
+
+fn has_ink(tab: BrowserTab, spot: (Int, Int)) -> Bool {
+  map_color(tab, "#action", Point(F64(spot.0), F64(spot.1))).a > 200
+}
 
 fn newest_entry(tab: BrowserTab) -> Text { text_of(tab, "article:first-of-type h3") }
 
@@ -19,13 +35,15 @@ test "a washout is settled as the date's last ride ends, and still counts as one
   play_for(tab, "Stroll", 6s)
   expect newest_entry(tab) == "9 January, 03:58 7.9 km"
   expect news(tab) == "Next party: 9 January." and text_of(tab, ".party") == ""
+  expect guests(tab) == "waiting"
 
   skip_tides(tab, 1)
   play_for(tab, "Stroll", 5s)
   expect news(tab) == "Next party: 9 January." and strokes(tab) == 16
+  expect guests(tab) == "waiting"
   play_for(tab, "Dawdle", frame)
   expect newest_entry(tab) == "9 January, 16:23 6.3 km"
-  expect news(tab) == "Triumphs: 0 of 1 party."
+  expect news(tab) == "Triumphs: 0 of 1 party." and guests(tab) == "drooping"
   remark = "The party was a washout. They saved me a damp sausage roll."
   expect text_of(tab, ".party") == remark and text_of(tab, "article:first-of-type .party") == remark
 
@@ -88,7 +106,9 @@ test "a gallop slows for each party's rides and the first ride home, and for not
   ] {
     while not tab.is_visible(css(".whisper")) { wait(frame) }
     expect text_of(tab, "#date, #clock, .whisper") == "{date} | {time}, year 1 | {words}"
-    wait(10750ms)
+    wait(frame)
+    expect guests(tab) == if words == for_the_party { "waiting" } else { "none" }
+    wait(10500ms)
     expect newest_entry(tab) == "{date}, {time} {distance} km" and tab.is_visible(words)
     wait(frame)
     expect not tab.is_visible(css(".whisper"))
@@ -117,4 +137,51 @@ test "choosing a pace or Next tide cuts the slowing short, until the party's nex
   }
 
   expect text_of(tab, "#date, .whisper") == "11 January" and news(tab) == "Triumphs: 0 of 1 party."
+}
+
+test "the guests take a flag, wait through a reload, cheer as she lands, and are gone by the next bore" {
+  set_time_limit(300s)
+  tab = open_paused()
+  book_parties(tab, ["3 March"])
+  skip_tides(tab, 117)
+  expect guests(tab) == "none"
+  skip_tides(tab, 1)
+  expect text_of(tab, ".slip h2") == "Next bore: 3 March, 11:17" and guests(tab) == "waiting"
+  click_map(tab, Point(1066.0, 376.0))
+  expect text_of(tab, "#flag") == "Your flag is at 20.0 km."
+  tab.click("Trot")
+  wait(500ms)
+  expect text_of(tab, "#clock, .whisper") == "11:17, year 1 | {for_the_party}"
+
+  wait(4s)
+  reload(tab)
+  expect guests(tab) == "waiting" and news(tab) == "Next party: 3 March."
+  play_for(tab, "Stroll", 3750ms)
+  expect guests(tab) == "waiting" and news(tab) == "Next party: 3 March."
+  play_for(tab, "Stroll", frame)
+  expect guests(tab) == "cheering" and news(tab) == "Triumphs: 1 of 1 party."
+  expect text_of(tab, "#verdict").ends_with("1 of 1 flag.")
+  play_for(tab, "Stroll", 500ms)
+  expect_clear_homecoming(tab, lawn, 11.0)
+  expect is_unflagged(tab, Point(1122.0, 384.0), 72, 30)
+
+  skip_tides(tab, 1)
+  play_for(tab, "Trot", 2s)
+  expect newest_entry(tab) == "3 March, 23:42 19.5 km" and guests(tab) == "none"
+  expect news(tab) == "Triumphs: 1 of 1 party." and tab.count(css(".party")) == 1
+}
+
+test "at a canter the guests go with the ride that's drawn" {
+  set_time_limit(120s)
+  tab = open_paused()
+  for (tide, mood) in [(14, "none"), (15, "waiting"), (16, "drooping")] {
+    reopen_at(tab, tide, 25_000, rest: `"flags":[],"parties":[8]`)
+    tab.click("Canter")
+    wait(frame)
+
+    // The almanac holds the blur still, with her watch in the next outing.
+    tab.click("Plan a party")
+    wait(frame)
+    expect guests(tab) == mood
+  }
 }

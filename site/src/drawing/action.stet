@@ -2,6 +2,7 @@
 import ../rules/calendar { Time }
 import ../rules/moon
 import ../rules/outing { Beat, Scene }
+import ../rules/parties { Guests }
 import ../rules/remarks
 import ../rules/rides { Bore, Ride }
 import ../rules/river { home }
@@ -11,6 +12,7 @@ import ./course { sea_steps }
 import ./cows
 import ./felt { Pen, faintly, placed, wobble }
 import ./lane
+import ./party
 import ./point { Point }
 import ./sky
 import ./surfer
@@ -26,7 +28,7 @@ const beats_to_settle = 1_200
 
 // `seconds` is real time, for fidgets that shouldn't speed up with the calendar. In a blur the
 // tides go by too fast to follow, so each is shown only as its ride ended.
-pub data Frame { ride: Ride, beat: Beat, now: Time, seconds: F64, is_blur: Bool }
+pub data Frame { ride: Ride, beat: Beat, now: Time, seconds: F64, is_blur: Bool, guests: Guests? }
 
 pub fn draw(pen: Pen, frame: Frame) {
   // Every frame has its own moment's moon, and its own ride's wind and outcry.
@@ -59,6 +61,10 @@ pub fn draw(pen: Pen, frame: Frame) {
     0 <= step < frame.ride.distance and height == rides.bore_of(frame.ride.tide).height_at(step)
   }
 
+  // The party is drawn just when there is one, and in its own mood.
+  claim before party.draw(_, guests, _) { frame.guests == guests }
+  claim if frame.guests is not none { party.draw called }
+
   beat = if frame.is_blur { outing.finish(frame.ride) + beats_to_settle } else { frame.beat }
   scene = outing.scene_at(frame.ride, beat)
   her = whereabouts(frame.ride, scene)
@@ -70,6 +76,7 @@ pub fn draw(pen: Pen, frame: Frame) {
   draw_bore(pen, frame.ride, outing.wave_position(beat), frame.seconds)
   sky.draw_wind(pen, bore.wind, frame.seconds)
   if scene.stage == :celebrating { draw_confetti(pen, frame.seconds) }
+  if frame.guests is some(guests) { party.draw(pen, guests, frame.seconds) }
   draw_surfer(pen, frame.ride, scene, her, frame.seconds)
   if frame.is_blur {
     felt.write(pen, frame.ride.ending.label, beside_the_moon, 26.0, align: :left)

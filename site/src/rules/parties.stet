@@ -7,6 +7,8 @@ import ./tides { Tide, date_of }
 // `tide` is that of the ride that settled the party.
 pub data Outcome { tide: Tide, is_triumph: Bool }
 
+pub type Guests = waiting | cheering | drooping
+
 // What a ride does to a party, once it's over.
 pub fn outcome_of(page: Diary, ride: Ride) -> Outcome? {
   is_triumph = ride.ending == :home
