@@ -20,10 +20,10 @@ html, body { background: var(--paper); color: var(--ink); text-rendering: geomet
 
 main {
   display: grid;
-  grid-template: "header header" auto "map notes" auto "margin margin" minmax(200px, 1fr) / minmax(0, 1fr) 290px;
+  grid-template: "header header" auto "map notes" auto "margin margin" minmax(220px, 1fr) / minmax(0, 1fr) 290px;
   gap: 8px 20px;
   /* The page is as wide as it can be while the map and the margin both fit in the window. */
-  max-width: max(1100px, (100dvh - 285px) * 1200 / 620 + 350px);
+  max-width: max(1100px, (100dvh - 305px) * 1200 / 620 + 350px);
   min-height: min(100dvh, 75vw);
   margin: 0 auto;
   padding: 10px 20px 6px;
@@ -60,7 +60,7 @@ button[aria-pressed="true"], button[aria-pressed="true"]:hover { background: var
 #action, #markers { pointer-events: none }
 .aiming { cursor: pointer }
 
-.margin { grid-area: margin; display: grid; grid-template: auto minmax(160px, 1fr) / minmax(0, 1fr) auto; gap: 4px 16px }
+.margin { grid-area: margin; display: grid; grid-template: auto minmax(180px, 1fr) / minmax(0, 1fr) auto; gap: 4px 16px }
 #thought { justify-self: start; margin: 0; color: var(--navy); font-weight: 700 }
 #thought.eureka { border-radius: var(--wonky); background: var(--highlighter); box-shadow: 0 0 0 4px var(--highlighter) }
 .key { display: flex; flex-wrap: wrap; align-items: center; gap: 6px 12px; margin: 0; padding: 0; list-style: none; font-size: 0.9rem }
@@ -85,6 +85,9 @@ button[aria-pressed="true"], button[aria-pressed="true"]:hover { background: var
 .ending { color: var(--pencil); font-size: 0.9rem }
 .remark { color: var(--navy); font-size: 1.05rem; rotate: -0.7deg }
 .remark.party { color: var(--red) }
+/* A pointer that's on a stroke can't scroll the notebook, so the slip makes room for a party's entry. */
+.notes:has(article:only-of-type .party) .slip { overflow: hidden }
+.notebook:has(article:only-of-type .party) { flex: 1 0 auto }
 
 .keeping { display: grid; grid-template-columns: auto auto; align-items: center; font-size: 0.9rem; line-height: 1.25 }
 #trouble { grid-column: 1 / -1 }
@@ -95,9 +98,9 @@ dialog.confirm { border: 2px solid var(--ink); border-radius: var(--wonky); back
 .confirm-buttons .danger { border-color: var(--red); color: var(--red) }
 
 /* It hangs from its top, so that the dates don't move as the list of parties grows. */
-dialog.almanac { --drop: max(4px, 50dvh - 340px); margin-top: var(--drop); width: min(560px, 100vw - 8px); max-width: none; max-height: calc(100dvh - var(--drop) - 4px); scroll-padding-bottom: 3rem; padding: 12px clamp(5px, 2vw, 16px); border: 2.5px solid var(--ink); border-top: 9px solid var(--red); border-radius: var(--wonky); background: var(--paper); color: var(--ink); line-height: 1.25 }
+dialog.almanac { --drop: max(4px, 50dvh - 340px); margin-top: var(--drop); width: min(560px, 100vw - 8px); max-width: none; max-height: calc(100dvh - var(--drop) - 4px); scroll-padding-block: 3rem; padding: 12px clamp(5px, 2vw, 16px); border: 2.5px solid var(--ink); border-top: 9px solid var(--red); border-radius: var(--wonky); background: var(--paper); color: var(--ink); line-height: 1.25 }
 .almanac > * { margin: 0 0 8px }
-.months { display: flex; align-items: center; gap: 6px }
+.months { position: sticky; top: -12px; z-index: 2; background: var(--paper); display: flex; align-items: center; gap: 6px }
 .months h2 { flex: 1; margin: 0; color: var(--navy); font-size: clamp(1.1rem, 5vw, 1.6rem); letter-spacing: 0; text-align: center; rotate: -1deg }
 .months small { color: var(--pencil); font-size: 0.85rem; font-weight: 400; white-space: nowrap }
 .months button { width: 40px; height: 40px; padding: 0 }
@@ -145,7 +148,7 @@ dialog.almanac { --drop: max(4px, 50dvh - 340px); margin-top: var(--drop); width
   /* Just under the map it's on the first screen, and the notes can't push it about. */
   .keeping { grid-area: keeping }
   .notebook { mask: none }
-  .margin { grid-template: auto auto 150px / minmax(0, 1fr); gap: 8px }
+  .margin { grid-template: auto auto 170px / minmax(0, 1fr); gap: 8px }
 }
 
 @media (width < 760px) {

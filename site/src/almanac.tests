@@ -171,3 +171,15 @@ test "a finger can book on the smallest phone, where every square holds its word
   tab.tap("Close")
   expect tab.count(css(".almanac")) == 0
 }
+
+test "in a short window, the month and the answer stay in sight" {
+  tab = open_paused()
+  tab.resize(640, 320)
+  tab.click("Plan a party")
+  for date in ["31 January", "2 January"] {
+    _ = press_date(tab, date)
+    for box in tab.bounding_boxes(css(".months, #notice")) {
+      expect box.y >= 0.0 and box.y + box.height <= 320.0
+    }
+  }
+}

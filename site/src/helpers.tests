@@ -249,3 +249,12 @@ pub fn parties_booked(tab: BrowserTab) -> Text {
   tab.click("Close")
   names
 }
+
+// The balloon that floats this far along the margin.
+pub fn balloon_at(tab: BrowserTab, x: F64) -> Text {
+  (neck, middle) = (tab.color_at(css("#fringe"), x, 15.0), tab.color_at(css("#fringe"), x, 8.0))
+  if hex(neck) == felt.red and hex(middle) == felt.red { return "whole" }
+  if hex(neck) == felt.red and middle.a < 128 { return "burst" }
+  expect neck.a == 0 and middle.a < 128
+  "none"
+}

@@ -35,7 +35,7 @@ fn keep_painted(canvas: HTMLCanvasElement) {
     () => (playback.year, playback.ride_count, @picked),
     (pen, _, width, height) => {
       fitted = fitted_to(width, height)
-      fitted.draw(pen, book.page.finished(), @insight)
+      fitted.draw(pen, book.page.finished(), playback.outcomes, @insight)
       if @picked is some(ride) { fitted.point_out(pen, ride) }
     },
   )

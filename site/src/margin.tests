@@ -2,8 +2,8 @@ import test_tabs { BoundingBox, BrowserTab, TestColor, css, wait }
 import ./drawing/felt
 import ./drawing/point { Point }
 import ./helpers {
-  Line, frame, has_words, hex, hurry_to, line_from, open_paused, play_for, read_canvas, skip_tides,
-  text_of,
+  Line, balloon_at, frame, has_words, hex, hurry_to, line_from, open_paused, play_for, read_canvas,
+  reopen_at, skip_tides, text_of,
 }
 import ./rules/calendar { date_text }
 import ./rules/rides { Ride }
@@ -14,7 +14,7 @@ with test_tabs
 fn spot_in(box: BoundingBox, slot: F64, slots: Int, distance: Int) -> Point {
   Point(
     48.0 + (slot + 0.5) * (box.width - 58.0) / F64(slots),
-    20.0 + (box.height - 58.0) * F64(distance) / 200.0,
+    40.0 + (box.height - 78.0) * F64(distance) / 200.0,
   )
 }
 
@@ -162,4 +162,20 @@ test "each month's mark lies between its first ride and the one before, with its
       expect (window, month, is_marked) == (window, month, true)
     }
   }
+}
+
+test "balloons hide no stroke and no moon, and stay apart even a week from each other on a phone" {
+  set_time_limit(300s)
+  tab = open_paused()
+  reopen_at(tab, 704, 35_999, rest: `"flags":[],"parties":[68,75,82]`)
+  tab.resize(1920, 1200, pixel_ratio: 2.0)
+  wait(frame)
+  expect_strokes(tab, List.filled_by(705, tide => rides.ride_on(tide)), 705)
+  expect moons_from(tab, 4.0, 705) == "●○".repeat(12) + "●"
+
+  tab.resize(320, 700, pixel_ratio: 2.0)
+  wait(frame)
+  last = spot_in(tab.bounding_box(css("#fringe")), 159.0, 705, 0).x
+  expect [40.0, 20.0, 0.0].map(lean => balloon_at(tab, last - lean)).join(" ")
+    == "burst whole burst"
 }

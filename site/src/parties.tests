@@ -2,9 +2,9 @@
 import test_tabs { BrowserTab, becomes_true, css, wait }
 import ./drawing/point { Point }
 import ./helpers {
-  book_parties, click_map, expect_clear_homecoming, frame, is_unflagged, lawn, map_color,
-  open_paused, parties_booked, play_for, press_date, reload, reopen_at, skip_tides, strokes,
-  text_of,
+  balloon_at, book_parties, click_map, expect_clear_homecoming, frame, is_unflagged, lawn,
+  map_color, open_paused, parties_booked, play_for, press_date, reload, reopen_at, skip_tides,
+  strokes, text_of,
 }
 
 with test_tabs
@@ -25,6 +25,12 @@ fn has_ink(tab: BrowserTab, spot: (Int, Int)) -> Bool {
   map_color(tab, "#action", Point(F64(spot.0), F64(spot.1))).a > 200
 }
 
+fn balloon_of(tab: BrowserTab, stroke: Int) -> Text {
+  slots = min((strokes(tab) else panic("the margin has a count")) + 90, 705)
+  pitch = (tab.bounding_box(css("#fringe")).width - 58.0) / F64(slots)
+  balloon_at(tab, 48.0 + (F64(stroke) + 0.5) * pitch)
+}
+
 fn newest_entry(tab: BrowserTab) -> Text { text_of(tab, "article:first-of-type h3") }
 
 test "a washout is settled as the date's last ride ends, and still counts as one of the three" {
@@ -40,15 +46,22 @@ test "a washout is settled as the date's last ride ends, and still counts as one
   skip_tides(tab, 1)
   play_for(tab, "Stroll", 5s)
   expect news(tab) == "Next party: 9 January." and strokes(tab) == 16
+  expect balloon_of(tab, 16) == "none"
   expect guests(tab) == "waiting"
   play_for(tab, "Dawdle", frame)
   expect newest_entry(tab) == "9 January, 16:23 6.3 km"
   expect news(tab) == "Triumphs: 0 of 1 party." and guests(tab) == "drooping"
+  expect balloon_of(tab, 15) == "none" and balloon_of(tab, 16) == "burst"
   remark = "The party was a washout. They saved me a damp sausage roll."
   expect text_of(tab, ".party") == remark and text_of(tab, "article:first-of-type .party") == remark
 
   tab.press_in(css("#fringe"), "left")
   expect text_of(tab, ".notebook h2, .party") == "Looking back | {remark}"
+
+  // This window leaves the least room for the notebook.
+  tab.resize(1080, 640)
+  (words, notebook) = (tab.bounding_box(css(".party")), tab.bounding_box(css(".notebook")))
+  expect words.y + words.height < notebook.y + notebook.height
   tab.press("left")
   expect text_of(tab, ".notebook h2, .party") == "Looking back"
 
@@ -66,8 +79,11 @@ test "a new page has no parties, a ride home after midnight counts, and Start ov
   expect becomes_true(90s, () => tab.is_visible("Turn the page"))
   tab.click("Pause")
   expect news(tab) == "Triumphs: 1 of 1 party."
+  balloon = 48.0 + 145.5 * (tab.bounding_box(css("#fringe")).width - 58.0) / 705.0
+  expect balloon_at(tab, balloon) == "whole"
   tab.click("Turn the page")
-  expect news(tab) == ""
+  wait(frame)
+  expect news(tab) == "" and balloon_at(tab, balloon) == "none"
   tab.click("Plan a party")
   expect text_of(tab, ".dates button:has(.full) b, .almanac h3") == "7 | Parties booked: 0 of 3"
   tab.click("Close")
@@ -120,6 +136,7 @@ test "a gallop slows for each party's rides and the first ride home, and for not
   }
 
   expect news(tab) == "Triumphs: 1 of 3 parties."
+  expect [117, 145, 520].map(stroke => balloon_of(tab, stroke)).join(" ") == "burst whole burst"
   expect text_of(tab, "#totals") == "She caught 705 bores, surfed 8,696 km, and got home 10 times."
 }
 

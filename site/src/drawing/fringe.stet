@@ -3,6 +3,7 @@ import browser
 import ../rules/calendar { Month, Year, day, new_year }
 import ../rules/insights { Insight }
 import ../rules/moon
+import ../rules/parties { Outcome }
 import ../rules/rides { Ending, Ride }
 import ../rules/river { home }
 import ../rules/tides
@@ -11,7 +12,8 @@ import ./point { Point, mix }
 import ./sky
 
 const left = 48.0
-const top = 20.0
+const room_for_balloons = 20.0
+const top = room_for_balloons + 20.0
 const room_for_moons = 38.0
 
 pub table marker(ending: Ending) -> Literal {
@@ -54,7 +56,8 @@ pub fn Fringe.point_out(self, pen: Pen, ride: Ride) {
   felt.dot(pen, tip, 4.0, felt.ink)
 }
 
-pub fn Fringe.draw(self, pen: Pen, finished: [Ride], insight: Insight) {
+pub fn Fringe.draw(self, pen: Pen, finished: [Ride], outcomes: [Outcome], insight: Insight) {
+  @draw_balloons(pen, outcomes)
   @draw_guides(pen)
   for ride in finished { @draw_stroke(pen, ride) }
   felt.line(pen, Point(0.0, top), Point(@width, top), felt.red, 2.0)
@@ -65,7 +68,7 @@ pub fn Fringe.draw(self, pen: Pen, finished: [Ride], insight: Insight) {
 fn Fringe.draw_guides(self, pen: Pen) {
   for month in Month.all {
     x = max(@x_at(new_year(@year) + month.first_day * day), left)
-    felt.line(pen, Point(x, 6.0), Point(x, top), felt.pencil, 1.2)
+    felt.line(pen, Point(x, top - 14.0), Point(x, top), felt.pencil, 1.2)
     room = 56.0 * @pitch()
     title = if room > 85.0 {
       Text(month.title)
@@ -75,7 +78,7 @@ fn Fringe.draw_guides(self, pen: Pen) {
       Text(month.title.first_bytes(1))
     }
 
-    felt.write(pen, title, Point(x + 5.0, 14.0), 14.0, color: felt.pencil, align: :left)
+    felt.write(pen, title, Point(x + 5.0, top - 6.0), 14.0, color: felt.pencil, align: :left)
   }
 
   for (distance, label) in [(home / 2, "10 km"), (home, "home")] {
@@ -95,6 +98,29 @@ fn Fringe.draw_stroke(self, pen: Pen, ride: Ride) {
   // The nib's round ends count toward the stroke's length.
   root = Point(tip.x + 0.12 * @pitch() * wobble(ride.tide), top + nib / 2.0)
   felt.line(pen, root, tip.moved(0.0, -nib / 2.0), marker(ride.ending), nib)
+}
+
+// Each floats above the months, tied to the root of its stroke. Where they'd crowd, the earlier
+// ones lean to the left.
+fn Fringe.draw_balloons(self, pen: Pen, outcomes: [Outcome]) {
+  var rightmost = @width
+  for outcome in reverse outcomes {
+    root = Point(@x_at(tides.time_of(outcome.tide)), top)
+    knot = Point(min(root.x, rightmost), room_for_balloons)
+    felt.line(pen, root, knot, felt.pencil, 1.0)
+    felt.placed(pen, knot, () => {
+      if outcome.is_triumph {
+        felt.shape(pen, "M0 0 C-12 -7 -8 -18 0 -18 C8 -18 12 -7 0 0 Z", felt.red)
+      } else {
+        // A rag is left on the string, and the scraps fly off.
+        felt.fill(pen, Path2D("M0 2 L-6 -3 L-3 -4 L-4 -9 L0 -7 L3 -9 L3 -4 L8 1 L2 -1 Z"), felt.red)
+        felt.sketch(pen, "M-9 -9 q-1 -3 1 -5 M-3 -18 q3 -1 5 0 M8 -15 q2 3 1 6", color: felt.red, width: 2.4)
+        felt.sketch(pen, "M-3 -12 l-4 -5 M4 -14 l2 -4 M6 -6 h3", width: 1.2)
+      }
+    })
+
+    rightmost = knot.x - 20.0
+  }
 }
 
 // Whether the strokes have got as far as this time.

@@ -155,7 +155,7 @@ pub fn remark(ride: Ride, has_guests: Bool = false) -> Text {
 // one.
 pub table party_remark(is_triumph: Bool, earlier: Int) -> Str {
   true  | 0 => "The party was a triumph! The vicar threw his hat in the river."
-  true  | 1 => "A triumph of a party. Was carried twice round the rhubarb."
+  true  | 1 => "A triumph of a party. Was carried twice round the lawn."
   true  | _ => "On time for my own party. A triumph! Ate cake in the wetsuit."
   false | 0 => "The party was a washout. They saved me a damp sausage roll."
   false | 1 => "A washout of a party. Everyone was very nice, which was worse."
