@@ -1,4 +1,5 @@
-// How the parties went. None of this is kept, since it follows from the dates and the finished rides.
+// How the parties went. None of this is kept, since it follows from the dates and the finished
+// rides.
 import ./calendar { Date }
 import ./diary { Diary }
 import ./rides { Ride, ride_on }

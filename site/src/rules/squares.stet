@@ -13,9 +13,10 @@ pub data Square { date: Date, bores: List<Time>, moon: Moon?, is_equinox: Bool }
 // It only marks what she has noticed in the margin.
 pub fn of(year: Year, date: Date, insight: Insight) -> Square {
   claim result.date == date and result.bores == tides.times_on(year, date)
-  claim (result.moon is not none) == (insight.rides >= 91 and any time: Time {
-    time / day == (year - 1) * 365 + date and moon.from_new_or_full(time) == 0
-  })
+  claim (result.moon is not none)
+    == (insight.rides >= 91 and any time: Time {
+      time / day == (year - 1) * 365 + date and moon.from_new_or_full(time) == 0
+    })
 
   // These are 20 March and 23 September.
   claim result.is_equinox == (insight.rides >= 190 and date is 78 | 265)
