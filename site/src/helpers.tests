@@ -169,7 +169,8 @@ pub fn is_unflagged(tab: BrowserTab, middle: Point, half_width: Int, half_height
 pub fn expect_clear_homecoming(tab: BrowserTab, her: Point, leap: F64) {
   (head, bubble) = (her.moved(0.0, -50.0 - leap), her.moved(-14.0, -122.0))
   label = course.at(200.0).moved(-76.0, -47.0)
-  expect shows(tab, "#action", skin, head) and shows(tab, "#action", felt.orange, head.moved(0.0, -7.0))
+  expect shows(tab, "#action", skin, head)
+    and shows(tab, "#action", felt.orange, head.moved(0.0, -7.0))
   expect is_unflagged(tab, head, 24, 12) and is_unflagged(tab, bubble, 48, 24)
 
   cry = Line { middle: bubble.moved(0.3, 6.0), size: 19.0, tilt: -0.05 }
@@ -225,9 +226,13 @@ pub fn reopen_at(tab: BrowserTab, tide: Tide, beat: Int, rest: Str = `"flags":[]
 pub fn turn_to(tab: BrowserTab, name: Str) -> Text {
   date = List.filled_by(365, date => date_name(date)).find(name) else panic("there's no {name}")
   heading = text_of(tab, ".months h2")
-  shown = Month.all.find_where(month => heading.starts_with(month.title)) else panic("it isn't open")
+  shown =
+    Month.all.find_where(month => heading.starts_with(month.title)) else panic("it isn't open")
   months = Int(month_of(date)) - shown
-  for _ in 0..months.abs() { tab.click(if months > 0 { "Next month" } else { "Previous month" }) }
+  for _ in 0..months.abs() {
+    tab.click(if months > 0 { "Next month" } else { "Previous month" })
+  }
+
   "#date-{date}"
 }
 
@@ -239,7 +244,10 @@ pub fn press_date(tab: BrowserTab, name: Str) -> Text {
 
 pub fn book_parties(tab: BrowserTab, names: [Str]) {
   tab.click("Plan a party")
-  for name in names { expect press_date(tab, name) == "The village is invited for {name}!" }
+  for name in names {
+    expect press_date(tab, name) == "The village is invited for {name}!"
+  }
+
   tab.click("Close")
 }
 

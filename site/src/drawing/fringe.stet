@@ -114,7 +114,12 @@ fn Fringe.draw_balloons(self, pen: Pen, outcomes: [Outcome]) {
       } else {
         // A rag is left on the string, and the scraps fly off.
         felt.fill(pen, Path2D("M0 2 L-6 -3 L-3 -4 L-4 -9 L0 -7 L3 -9 L3 -4 L8 1 L2 -1 Z"), felt.red)
-        felt.sketch(pen, "M-9 -9 q-1 -3 1 -5 M-3 -18 q3 -1 5 0 M8 -15 q2 3 1 6", color: felt.red, width: 2.4)
+        felt.sketch(
+          pen,
+          "M-9 -9 q-1 -3 1 -5 M-3 -18 q3 -1 5 0 M8 -15 q2 3 1 6",
+          color: felt.red,
+          width: 2.4,
+        )
         felt.sketch(pen, "M-3 -12 l-4 -5 M4 -14 l2 -4 M6 -6 h3", width: 1.2)
       }
     })

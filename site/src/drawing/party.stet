@@ -1,16 +1,17 @@
-// The village, and its bunting, in her garden. They all keep to the part that takes a flag for home.
+// The village, and its bunting, in her garden. They all keep to the part that takes a flag for
+// home.
 import ../rules/parties { Guests }
 import ./felt { Pen, placed, shape, sketch }
 import ./point { Point }
 
 // They stand among the flowers, which leaves her the lawn.
-table Guest | feet: Point | coat: Str | hat: Str | skin: Str {
+table Guest | feet: Point          | coat: Str   | hat: Str    | skin: Str {
   baker     | Point(1066.0, 404.0) | felt.orange | felt.purple | "#f3c095"
-  child     | Point(1087.0, 411.0) | felt.red | felt.yellow | "#a86f45"
-  vicar     | Point(1109.0, 401.0) | felt.pencil | felt.red | "#f3c095"
-  miller    | Point(1131.0, 409.0) | felt.purple | felt.green | "#d99c6b"
-  postman   | Point(1153.0, 402.0) | felt.navy | felt.orange | "#a86f45"
-  landlady  | Point(1175.0, 407.0) | felt.green | felt.pink | "#f3c095"
+  child     | Point(1087.0, 411.0) | felt.red    | felt.yellow | "#a86f45"
+  vicar     | Point(1109.0, 401.0) | felt.pencil | felt.red    | "#f3c095"
+  miller    | Point(1131.0, 409.0) | felt.purple | felt.green  | "#d99c6b"
+  postman   | Point(1153.0, 402.0) | felt.navy   | felt.orange | "#a86f45"
+  landlady  | Point(1175.0, 407.0) | felt.green  | felt.pink   | "#f3c095"
 }
 
 // Each string of bunting hangs between two points.
@@ -44,7 +45,12 @@ fn Guest.draw(self, pen: Pen, mood: Guests, sway: F64) {
 
   sketch(pen, "M-3 0 v-9 M3 0 v-9 {arms}", width: 2.4)
   shape(pen, "M-6 -8 L-4 -21 H4 L6 -8 Z", @coat)
-  (neck, tilt) = if mood == :drooping { (Point(-2.0, -21.0), -0.9) } else { (Point(0.0, -28.0), 0.08 * sway) }
+  (neck, tilt) = if mood == :drooping {
+    (Point(-2.0, -21.0), -0.9)
+  } else {
+    (Point(0.0, -28.0), 0.08 * sway)
+  }
+
   placed(pen, neck, tilt: tilt, () => {
     shape(pen, "M-6.5 0 a6.5 6.5 0 1 0 13 0 a6.5 6.5 0 1 0 -13 0", @skin)
     shape(pen, "M-4.5 -5.5 L0 -15 L4.5 -5.5 Z", @hat)
@@ -61,7 +67,11 @@ fn draw_bunting(pen: Pen, from: Point, to: Point) {
 
   for i in 0..count {
     color = pennants[i % pennants.size]
-    placed(pen, knots[i].toward(knots[i + 1], 0.5), () => shape(pen, "M-3 0 h6 l-3 8 Z", color, edge: color))
+    placed(
+      pen,
+      knots[i].toward(knots[i + 1], 0.5),
+      () => shape(pen, "M-3 0 h6 l-3 8 Z", color, edge: color),
+    )
   }
 
   felt.stroke(pen, felt.curve(knots), felt.ink, 1.3)

@@ -54,7 +54,8 @@ pub fn Bookings.remove(edit self, date: Date, today: Date) -> Refusal? {
   spec was = old @dates
   claim (result is none) == (was.has(date) and date - today >= 7)
   claim if result is none {
-    @dates.size == was.size - 1 and every other: Date { @dates.has(other) == (was.has(other) and other != date) }
+    @dates.size == was.size - 1
+      and every other: Date { @dates.has(other) == (was.has(other) and other != date) }
   } else {
     @dates == was and result == if was.has(date) { Refusal.too_late } else { Refusal.not_booked }
   }

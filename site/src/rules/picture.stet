@@ -9,7 +9,14 @@ import ./river { Step }
 import ./tides
 
 // The river is drawn as it was at `river_time`. `flag` is the one that's labeled "this ride".
-pub data Picture { ride: Ride, is_over: Bool, is_blur: Bool, river_time: Time, flag: Step?, guests: Guests? }
+pub data Picture {
+  ride: Ride,
+  is_over: Bool,
+  is_blur: Bool,
+  river_time: Time,
+  flag: Step?,
+  guests: Guests?,
+}
 
 // When the tides go by too fast to follow, the map is a blur of the rides that are over.
 pub fn of(page: Diary, is_too_fast: Bool) -> Picture {

@@ -46,7 +46,8 @@ pub fn count_in(year: Year) -> Int {
 // When each of a date's bores comes.
 pub fn times_on(year: Year, date: Date) -> List<Time> {
   claim every time: Time {
-    result.has(time) == ((time - first_bore) % interval == 0 and time / day == (year - 1) * 365 + date)
+    result.has(time)
+      == ((time - first_bore) % interval == 0 and time / day == (year - 1) * 365 + date)
   }
 
   first = first_from(new_year(year) + date * day)
