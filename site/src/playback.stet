@@ -49,10 +49,15 @@ live true_pace = if @is_lingering { Pace.stroll } else { @pace }
 pub live is_blur = @true_pace is :canter | :gallop and not @is_paused and not @is_year_over
 
 // The page says when it's lingering, which would give away a ride that could still be flagged.
-tested claim if @is_lingering { (@ride.ending == :home or @has_guests) and @next_tide != @ride.tide }
+tested claim if @is_lingering {
+  (@ride.ending == :home or @has_guests) and @next_tide != @ride.tide
+}
 
 task run_calendar {
-  run while not @is_paused and not @is_year_over and not @is_planning and not offer_to_start_over.running
+  run while not @is_paused
+    and not @is_year_over
+    and not @is_planning
+    and not offer_to_start_over.running
 
   var last_frame = (await Window.next_frame()).to_int_clamped()
   loop {
@@ -62,10 +67,6 @@ task run_calendar {
     @seconds += F64(elapsed) / 1000.0
     last_frame = frame
   }
-}
-
-fn sooner(one: Size?, other: Size?) -> Size? {
-  min(one else return other, other else return one)
 }
 
 fn play(beats: Size) {
@@ -81,19 +82,35 @@ fn play(beats: Size) {
 
   // Nor does it run past a party's ride.
   claim every tide: Tide {
-    if is_fast and diary.has_headed_for_a_party(book.page, tide) and not diary.has_headed_for_a_party(old book.page, tide) {
+    if is_fast
+        and diary.has_headed_for_a_party(book.page, tide)
+        and not diary.has_headed_for_a_party(old book.page, tide) {
       @is_lingering and book.page.beat() == outing.launch and book.page.current().tide == tide
     }
   }
 
+  // It only slows for a ride home or a party, and never before she has set off.
+  claim if @is_lingering and not old @is_lingering {
+    spec current = book.page.current()
+    is_fast
+      and book.page.beat() == outing.launch
+      and (current.ending == :home or book.page.has_guests(current.tide))
+  }
+
+  spec was = book.page
   is_hurried = @pace is :trot | :canter | :gallop
-  if is_hurried and sooner(book.page.beats_to_homecoming(), book.page.beats_to_party()) is some(to_go) and to_go <= beats {
+  if is_hurried and book.page.beats_to_occasion() is some(to_go) and to_go <= beats {
     book.play(to_go)
+    proof diary.misses_no_occasion(was, book.page)
     @is_lingering = true
     return
   }
 
   book.play(beats)
+  if is_hurried {
+    proof diary.misses_no_occasion(was, book.page)
+  }
+
   if book.page.beat() >= end_of_applause { @is_lingering = false }
 }
 

@@ -46,6 +46,22 @@ spec fn keeps_its_invitations(was: Diary, now: Diary) -> Bool {
   }
 }
 
+// So nobody can book or back out once they've seen how one of its rides went, or even its forecast.
+pub proof fn no_party_is_bet_on_a_known_bore(was: Diary, now: Diary, tide: Tide) {
+  require keeps_its_invitations(was, now)
+  require tides.is_in(was.year, tide)
+  require has_begun(was, tide) or tide == was.next_tide()
+
+  spec date = tides.date_of(tide)
+  claim now.parties.dates.has(date) == was.parties.dates.has(date)
+
+  tides.dates_count_from_new_year(was.year, tide)
+  calendar.counts_from_new_year(was.now(), was.year)
+  prove tide <= was.current().tide + 1
+  prove tides.time_of(tide) <= was.now() + 2 * tides.interval
+  prove date <= was.today() + 2
+}
+
 // No ride, flag or moment has changed, and no party but the one on `date`.
 pub spec fn only_rebooks(was: Diary, now: Diary, date: Date) -> Bool {
   identical(now, Diary { ..was, parties: now.parties }) and every other: Date {
@@ -247,13 +263,6 @@ pub fn Diary.call_off_party(edit self, date: Date) -> Refusal? {
 // Whether the village turns out for this bore: it comes on a party's date, and no earlier one that
 // day takes her home.
 pub fn Diary.has_guests(self, tide: Tide) -> Bool {
-  spec date = tides.date_of(tide)
-  claim if 0 <= tide - tides.first_of(@year) < tides.count_in(@year) {
-    result == (@parties.dates.has(date) and every ride in @plan {
-      if ride.tide < tide and tides.date_of(ride.tide) == date { ride.ending != :home }
-    })
-  }
-
   if not @parties.dates.has(tides.date_of(tide)) { return false }
 
   // No date has three bores.
@@ -264,18 +273,61 @@ pub fn Diary.has_guests(self, tide: Tide) -> Bool {
 // How long it is until she next sets off on a ride that has guests.
 pub fn Diary.beats_to_party(self) -> Size? {
   claim if result is some(beats) {
-    beats > 0 and (@played + beats) % outing.length == outing.launch
-      and @plan.get((@played + beats) / outing.length) is some(ride) and @has_guests(ride.tide)
+    beats > 0
+      and (@played + beats) % outing.length == outing.launch
+      and @plan.get((@played + beats) / outing.length) is some(ride)
+      and @has_guests(ride.tide)
   }
 
   claim every i in 0..@plan.size {
     spec launch = i * outing.length + outing.launch
-    if launch > @played and @has_guests(@plan[i].tide) { result is some(beats) and @played + beats <= launch }
+    if launch > @played and @has_guests(@plan[i].tide) {
+      result is some(beats) and @played + beats <= launch
+    }
   }
 
   next = try @next_tide()
   index = try @plan.find_where(ride => ride.tide >= next and @has_guests(ride.tide))
   index * outing.length + outing.launch - @played
+}
+
+// How long it is until the next ride that a hurried calendar slows for.
+pub fn Diary.beats_to_occasion(self) -> Size? {
+  (homecoming, party) = (@beats_to_homecoming(), @beats_to_party())
+  min(homecoming else return party, party else return homecoming)
+}
+
+pub spec fn beats_between(was: Diary, now: Diary) -> Int { now.played - was.played }
+
+// Playing up to an occasion stops as she sets off, and playing no further than that passes none.
+pub proof fn misses_no_occasion(was: Diary, now: Diary) {
+  require only_plays_on(was, now)
+  require if was.beats_to_occasion() is some(beats) { beats_between(was, now) <= beats }
+
+  spec is_there = was.beats_to_occasion() is some(beats) and beats_between(was, now) == beats
+  spec ride = now.current()
+  claim if is_there {
+    now.beat() == outing.launch and (ride.ending == :home or now.has_guests(ride.tide))
+  }
+
+  claim if has_headed_home(now) and not has_headed_home(was) { is_there and ride.ending == :home }
+  claim every tide: Tide {
+    if has_headed_for_a_party(now, tide) and not has_headed_for_a_party(was, tide) {
+      is_there and ride.tide == tide
+    }
+  }
+
+  prove every tide: Tide {
+    if has_headed_for_a_party(now, tide) and not has_headed_for_a_party(was, tide) {
+      is_there and ride.tide == tide
+    }
+  } by {
+    if has_headed_for_a_party(now, tide) and not has_headed_for_a_party(was, tide) {
+      spec i = tide - tides.first_of(was.year)
+      prove was.plan[i].tide == tide and was.has_guests(tide)
+      prove now.played == i * outing.length + outing.launch
+    }
+  }
 }
 
 pub fn Diary.turn_page(edit self) {

@@ -3,7 +3,7 @@
 import ./calendar { Date }
 import ./diary { Diary }
 import ./rides { Ride, ride_on }
-import ./tides { Tide, date_of }
+import ./tides { Tide, date_of, day_of, is_in }
 
 // `tide` is that of the ride that settled the party.
 pub data Outcome { tide: Tide, is_triumph: Bool }
@@ -22,7 +22,20 @@ pub fn outcome_of(page: Diary, ride: Ride) -> Outcome? {
 
 // The parties that are over, oldest first.
 pub fn settled(page: Diary) -> List<Outcome> {
-  page.finished().filter_map(ride => outcome_of(page, ride))
+  claim result == page.finished().filter_map(over => outcome_of(page, over))
+  claim every later in 0..result.size {
+    every earlier in 0..later { result[earlier].tide < result[later].tide }
+  }
+
+  var outcomes = List<Outcome>()
+  for i, ride in page.finished() {
+    invariant outcomes == page.finished()[..i].filter_map(over => outcome_of(page, over))
+    invariant every outcome in outcomes { outcome.tide < tides.first_of(page.year) + i }
+
+    if outcome_of(page, ride) is some(outcome) { outcomes.push(outcome) }
+  }
+
+  outcomes
 }
 
 spec fn is_settled(page: Diary, date: Date) -> Bool {
@@ -43,4 +56,76 @@ pub fn next(page: Diary) -> Date? {
 pub fn score_text(outcomes: [Outcome]) -> Text {
   triumphs = outcomes.count(outcome => outcome.is_triumph)
   "Triumphs: {triumphs} of {outcomes.size.with_noun("party", "parties")}."
+}
+
+spec fn gets_home(tide: Tide) -> Bool { ride_on(tide).distance == 200 }
+
+spec fn got_home_earlier_that_day(tide: Tide) -> Bool {
+  any other: Tide {
+    other < tide and day_of(other) == day_of(tide) and gets_home(other)
+  }
+}
+
+// The guests come for each bore of a party's date, until one has taken her home.
+pub proof fn guests_stay_until_she_is_home(page: Diary, tide: Tide) {
+  require is_in(page.year, tide)
+  claim page.has_guests(tide)
+    == (page.parties.dates.has(date_of(tide)) and not got_home_earlier_that_day(tide))
+
+  tides.dates_count_from_new_year(page.year, tide)
+  if tide > 0 { tides.dates_count_from_new_year(page.year, tide - 1) }
+  prove got_home_earlier_that_day(tide)
+    == (tide > 0 and day_of(tide - 1) == day_of(tide) and gets_home(tide - 1))
+}
+
+// A party is settled by its first ride home, or else by its last ride. It's a triumph exactly when
+// a bore of its date takes her home.
+pub proof fn is_judged_by_its_date(page: Diary, tide: Tide) {
+  require is_in(page.year, tide)
+
+  spec is_last = every other: Tide { other <= tide or day_of(other) != day_of(tide) }
+  spec found = outcome_of(page, ride_on(tide))
+  claim (found is not none)
+    == (page.parties.dates.has(date_of(tide))
+      and not got_home_earlier_that_day(tide)
+      and (gets_home(tide) or is_last))
+  claim if found is some(outcome) {
+    outcome.tide == tide
+      and outcome.is_triumph
+        == any other: Tide { day_of(other) == day_of(tide) and gets_home(other) }
+  }
+
+  guests_stay_until_she_is_home(page, tide)
+  tides.no_day_has_three(tide, tide + 1)
+  prove is_last == tides.is_last_of_its_date(tide)
+}
+
+// An outcome is listed from the moment that its ride is over, and no sooner.
+pub proof fn is_settled_as_the_ride_ends(page: Diary, outcome: Outcome) {
+  spec ride = ride_on(outcome.tide)
+  claim settled(page).has(outcome)
+    == (page.finished().has(ride) and outcome_of(page, ride) == outcome)
+}
+
+proof fn one_ride_decides(page: Diary, tide: Tide, later: Tide) {
+  require is_in(page.year, tide) and is_in(page.year, later) and tide < later
+  require outcome_of(page, ride_on(tide)) is not none
+    and outcome_of(page, ride_on(later)) is not none
+  claim date_of(tide) < date_of(later)
+
+  tides.dates_count_from_new_year(page.year, tide)
+  tides.dates_count_from_new_year(page.year, later)
+  tides.no_day_has_three(tide, later)
+}
+
+pub proof fn none_is_settled_twice(page: Diary, earlier: Int, later: Int) {
+  require 0 <= earlier < later < settled(page).size
+
+  spec (one, other) = (settled(page)[earlier], settled(page)[later])
+  claim date_of(one.tide) < date_of(other.tide)
+
+  is_settled_as_the_ride_ends(page, one)
+  is_settled_as_the_ride_ends(page, other)
+  prove one.tide < other.tide
+  one_ride_decides(page, one.tide, other.tide)
 }

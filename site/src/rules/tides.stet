@@ -120,6 +120,25 @@ pub proof fn belongs_to_its_year(tide: Tide, year: Year) {
     == (new_year(year) <= time_of(tide) < new_year(year) + 365 * day)
 }
 
+pub spec fn is_in(year: Year, tide: Tide) -> Bool { 0 <= tide - first_of(year) < count_in(year) }
+
+// Days are counted from the first of year 1.
+pub spec fn day_of(tide: Tide) -> Int { time_of(tide) / day }
+
+pub proof fn dates_count_from_new_year(year: Year, tide: Tide) {
+  claim is_in(year, tide) == (0 <= day_of(tide) - (year - 1) * 365 < 365)
+  claim if is_in(year, tide) { date_of(tide) == day_of(tide) - (year - 1) * 365 }
+
+  belongs_to_its_year(tide, year)
+  if is_in(year, tide) { calendar.counts_from_new_year(time_of(tide), year) }
+}
+
+pub proof fn no_day_has_three(tide: Tide, later: Tide) {
+  require tide < later
+  claim day_of(tide) <= day_of(later)
+  claim (day_of(tide) == day_of(later)) == (later == tide + 1 and not is_last_of_its_date(tide))
+}
+
 pub proof fn comes_twice_a_day(tide: Tide, next: Tide) {
   require next == tide + 1
   claim 12 * hour + 25 * minute <= time_of(next) - time_of(tide) <= 12 * hour + 26 * minute
