@@ -56,10 +56,9 @@ pub proof fn no_party_is_bet_on_a_known_bore(was: Diary, now: Diary, tide: Tide)
   claim now.parties.dates.has(date) == was.parties.dates.has(date)
 
   tides.dates_count_from_new_year(was.year, tide)
-  calendar.counts_from_new_year(was.now(), was.year)
-  prove tide <= was.current().tide + 1
+
+  // Even the next bore is within two tides of her watch, which is far less than a week.
   prove tides.time_of(tide) <= was.now() + 2 * tides.interval
-  prove date <= was.today() + 2
 }
 
 // No ride, flag or moment has changed, and no party but the one on `date`.
@@ -325,7 +324,6 @@ pub proof fn misses_no_occasion(was: Diary, now: Diary) {
     if has_headed_for_a_party(now, tide) and not has_headed_for_a_party(was, tide) {
       spec i = tide - tides.first_of(was.year)
       prove was.plan[i].tide == tide and was.has_guests(tide)
-      prove now.played == i * outing.length + outing.launch
     }
   }
 }

@@ -74,8 +74,6 @@ pub proof fn guests_stay_until_she_is_home(page: Diary, tide: Tide) {
 
   tides.dates_count_from_new_year(page.year, tide)
   if tide > 0 { tides.dates_count_from_new_year(page.year, tide - 1) }
-  prove got_home_earlier_that_day(tide)
-    == (tide > 0 and day_of(tide - 1) == day_of(tide) and gets_home(tide - 1))
 }
 
 // A party is settled by its first ride home, or else by its last ride. It's a triumph exactly when
@@ -97,7 +95,6 @@ pub proof fn is_judged_by_its_date(page: Diary, tide: Tide) {
 
   guests_stay_until_she_is_home(page, tide)
   tides.no_day_has_three(tide, tide + 1)
-  prove is_last == tides.is_last_of_its_date(tide)
 }
 
 // An outcome is listed from the moment that its ride is over, and no sooner.
@@ -115,7 +112,6 @@ proof fn one_ride_decides(page: Diary, tide: Tide, later: Tide) {
 
   tides.dates_count_from_new_year(page.year, tide)
   tides.dates_count_from_new_year(page.year, later)
-  tides.no_day_has_three(tide, later)
 }
 
 pub proof fn none_is_settled_twice(page: Diary, earlier: Int, later: Int) {

@@ -129,7 +129,6 @@ pub proof fn dates_count_from_new_year(year: Year, tide: Tide) {
   claim is_in(year, tide) == (0 <= day_of(tide) - (year - 1) * 365 < 365)
   claim if is_in(year, tide) { date_of(tide) == day_of(tide) - (year - 1) * 365 }
 
-  belongs_to_its_year(tide, year)
   if is_in(year, tide) { calendar.counts_from_new_year(time_of(tide), year) }
 }
 
