@@ -197,6 +197,13 @@ pub fn Diary.skip_ahead(edit self) {
   @play(outing.length - (@beat() - outing.arrival).floor_mod(outing.length))
 }
 
+// Skips to her arrival at the slipway for a date's first bore, unless that has been and gone.
+pub fn Diary.skip_to(edit self, date: Date) {
+  index = tides.first_on(@year, date) - tides.first_of(@year)
+  to_go = index * outing.length + outing.arrival - @played
+  if to_go > 0 { @play(to_go) }
+}
+
 // How long it is until she sets off on the year's first ride home, unless she already has.
 pub fn Diary.beats_to_homecoming(self) -> Size? {
   // The page says that it's slowing down, so that mustn't happen until it's too late to flag.

@@ -43,6 +43,8 @@ pub fn count_in(year: Year) -> Int {
   first_from(new_year(year) + year_length) - first_of(year)
 }
 
+pub fn first_on(year: Year, date: Date) -> Tide { first_from(new_year(year) + date * day) }
+
 // When each of a date's bores comes.
 pub fn times_on(year: Year, date: Date) -> List<Time> {
   claim every time: Time {
@@ -50,7 +52,7 @@ pub fn times_on(year: Year, date: Date) -> List<Time> {
       == ((time - first_bore) % interval == 0 and time / day == (year - 1) * 365 + date)
   }
 
-  first = first_from(new_year(year) + date * day)
+  first = first_on(year, date)
   if is_last_of_its_date(first) { [time_of(first)] } else { [time_of(first), time_of(first + 1)] }
 }
 
