@@ -78,6 +78,8 @@ button[aria-pressed="true"], button[aria-pressed="true"]:hover { background: var
 .slip input { width: 100% }
 #verdict { color: var(--navy) }
 #parties { font-weight: 700 }
+.next-party { display: flex; flex-wrap: wrap; align-items: center; justify-content: space-between; gap: 2px 4px }
+.next-party button { height: auto; min-height: 28px; padding: 0 6px; font-size: 0.9rem }
 
 .notebook { flex: 1; display: grid; align-content: start; gap: 9px; min-height: 0; padding-bottom: 20px; overflow: hidden auto; scrollbar-width: thin; mask: linear-gradient(to top, transparent, black 24px) }
 .notebook article { padding-left: 8px; border-left: 5px solid; border-radius: 4px }

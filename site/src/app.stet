@@ -23,7 +23,7 @@ claim never uses Diary.new except [
   Diary.from_text,
 ]
 
-claim never uses Diary.play except [book.play, book.skip_ahead]
+claim never uses Diary.play except [book.play, book.skip_ahead, book.skip_to]
 claim never uses Diary.plant_flag except [book.plant_flag]
 claim never uses Diary.book_party except [book.book_party]
 claim never uses Diary.call_off_party except [book.call_off_party]
@@ -36,6 +36,7 @@ claim never uses shelf.clear except [book.start_over]
 claim never uses shelf.keep except [
   book.play,
   book.skip_ahead,
+  book.skip_to,
   book.turn_page,
   book.plant_flag,
   book.book_party,
@@ -46,6 +47,7 @@ claim never uses shelf.keep except [
 // Time only passes by playback's rules.
 claim never uses book.play except [playback.play]
 claim never uses book.skip_ahead except [playback.skip_ahead]
+claim never uses book.skip_to except [playback.go_to_party]
 
 // It only goes back when someone has said yes.
 claim before book.start_over() { dialog.confirm returned true }

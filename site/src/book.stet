@@ -29,6 +29,14 @@ pub fn skip_ahead() {
   shelf.keep(@page)
 }
 
+pub fn skip_to(date: Date) {
+  claim diary.only_plays_on(old @page, @page)
+  claim shelf.is_refused or shelf.latest == @page.to_text()
+
+  @page.skip_to(date)
+  shelf.keep(@page)
+}
+
 pub fn turn_page() {
   claim if (old @page).is_over() and old @page.year < calendar.last_year {
     @page.year == old @page.year + 1 and identical(@page, Diary(@page.year))

@@ -3,7 +3,7 @@ import icons { Icon }
 import widgets/shortcuts { Command, Keys }
 import ./playback { Pace }
 
-type Control = toggle_pause | skip_ahead | set_pace(Pace)
+type Control = toggle_pause | skip_ahead | go_to_party | set_pace(Pace)
 
 var listener = shortcuts.Listener()
 
@@ -14,6 +14,7 @@ live pause = Command {
 }
 
 const skip = Command { id: Control.skip_ahead, label: "Next tide", keys: "n" }
+const go_there = Command { id: Control.go_to_party, label: "Go there", keys: "g" }
 
 fn command_for(pace: Pace) -> Command<Control> {
   Command { id: Control.set_pace(pace), label: pace.label, keys: "{Int(pace) + 1}" }
@@ -21,12 +22,24 @@ fn command_for(pace: Pace) -> Command<Control> {
 
 pub fn hear(event: KeyEvent) {
   if playback.is_planning { return }
-  control = @listener.press(event, [@pause, skip] + Pace.all.map(command_for)) else return
+  commands = [@pause, skip, go_there] + Pace.all.map(command_for)
+  control = @listener.press(event, commands) else return
   match control {
     :toggle_pause => playback.toggle_pause()
     :skip_ahead => playback.skip_ahead()
+    :go_to_party => playback.go_to_party()
     :set_pace(pace) => playback.set_pace(pace)
   }
+}
+
+pub view GoThere() {
+  <button
+    data-tip="Skip to her wait for the party's first bore, and pause"
+    data-tip-keys={go_there.keys}
+    on.click={playback.go_to_party()}
+  >
+    {go_there.label}
+  </button>
 }
 
 pub view Controls() {

@@ -1,5 +1,6 @@
 // What's known about the next bore, and the flag that's been planted for it.
 import ./book
+import ./controls { GoThere }
 import ./playback
 import ./rules/calendar { clock_text, date_name, date_text }
 import ./rules/guesses
@@ -75,7 +76,9 @@ view Verdict() {
 
 view PartyNews() {
   <div id="parties" role="status">
-    if parties.next(book.page) is some(date) { <p>"Next party: {date_name(date)}."</p> }
+    if parties.next(book.page) is some(date) {
+      <div class="next-party"><p>"Next party: {date_name(date)}."</p><GoThere/></div>
+    }
     if not playback.outcomes.is_empty() { <p>{parties.score_text(playback.outcomes)}</p> }
   </div>
 }

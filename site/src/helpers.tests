@@ -266,3 +266,21 @@ pub fn balloon_at(tab: BrowserTab, x: F64) -> Text {
   expect neck.a == 0 and middle.a < 128
   "none"
 }
+
+pub fn newest_entry(tab: BrowserTab) -> Text { text_of(tab, "article:first-of-type h3") }
+
+pub fn news(tab: BrowserTab) -> Text { text_of(tab, "#parties p") }
+
+// The guests are told by their coats, and their mood by whether a head is bowed or an arm raised.
+pub fn guests(tab: BrowserTab) -> Text {
+  coats = [(1066, 388), (1087, 395), (1109, 385), (1131, 393), (1153, 386), (1175, 391)]
+  pennant = (1161, 295)
+  if not has_ink(tab, pennant) and not coats.any(coat => has_ink(tab, coat)) { return "none" }
+  expect has_ink(tab, pennant) and coats.all(coat => has_ink(tab, coat))
+  if not has_ink(tab, (1066, 370)) { return "drooping" }
+  if has_ink(tab, (1185, 374)) or has_ink(tab, (1186, 374)) { "cheering" } else { "waiting" }
+}
+
+fn has_ink(tab: BrowserTab, spot: (Int, Int)) -> Bool {
+  map_color(tab, "#action", Point(F64(spot.0), F64(spot.1))).a > 200
+}

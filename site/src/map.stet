@@ -63,9 +63,10 @@ action hold_still() {
 }
 
 // On a narrow screen the map scrolls sideways, and keeps her in view. It only goes to each place
-// once, so that it can be scrolled away while she stands still.
+// once, so that it can be scrolled away while she stands still. A trip to a party counts as a new
+// place, even from the slipway.
 fn follow_her(window_on_map: HTMLElement) {
-  var scrolled_to: F64? = none
+  var scrolled_to: (F64, Int)? = none
   loop {
     _ = await Window.next_frame()
     is_peeking = window_on_map.query_selector("[aria-expanded=true]") is not none
@@ -73,8 +74,8 @@ fn follow_her(window_on_map: HTMLElement) {
 
     middle = action.focus_of(@frame).x / map_width * F64(window_on_map.scroll_width)
     left = middle - F64(window_on_map.client_width) / 2.0
-    if scrolled_to != left { window_on_map.scroll_left = left }
-    scrolled_to = left
+    if scrolled_to != (left, playback.trips) { window_on_map.scroll_left = left }
+    scrolled_to = (left, playback.trips)
   }
 }
 

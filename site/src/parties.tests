@@ -2,36 +2,18 @@
 import test_tabs { BrowserTab, becomes_true, css, wait }
 import ./drawing/point { Point }
 import ./helpers {
-  balloon_at, book_parties, click_map, expect_clear_homecoming, frame, is_unflagged, lawn,
-  map_color, open_paused, parties_booked, play_for, press_date, reload, reopen_at, skip_tides,
-  strokes, text_of,
+  balloon_at, book_parties, click_map, expect_clear_homecoming, frame, guests, is_unflagged, lawn,
+  newest_entry, news, open_paused, parties_booked, play_for, press_date, reload, reopen_at,
+  skip_tides, strokes, text_of,
 }
 
 with test_tabs
-
-fn news(tab: BrowserTab) -> Text { text_of(tab, "#parties p") }
-
-// The guests are told by their coats, and their mood by whether a head is bowed or an arm raised.
-fn guests(tab: BrowserTab) -> Text {
-  coats = [(1066, 388), (1087, 395), (1109, 385), (1131, 393), (1153, 386), (1175, 391)]
-  pennant = (1161, 295)
-  if not has_ink(tab, pennant) and not coats.any(coat => has_ink(tab, coat)) { return "none" }
-  expect has_ink(tab, pennant) and coats.all(coat => has_ink(tab, coat))
-  if not has_ink(tab, (1066, 370)) { return "drooping" }
-  if has_ink(tab, (1185, 374)) or has_ink(tab, (1186, 374)) { "cheering" } else { "waiting" }
-}
-
-fn has_ink(tab: BrowserTab, spot: (Int, Int)) -> Bool {
-  map_color(tab, "#action", Point(F64(spot.0), F64(spot.1))).a > 200
-}
 
 fn balloon_of(tab: BrowserTab, stroke: Int) -> Text {
   slots = min((strokes(tab) else panic("the margin has a count")) + 90, 705)
   pitch = (tab.bounding_box(css("#fringe")).width - 58.0) / F64(slots)
   balloon_at(tab, 48.0 + (F64(stroke) + 0.5) * pitch)
 }
-
-fn newest_entry(tab: BrowserTab) -> Text { text_of(tab, "article:first-of-type h3") }
 
 test "a washout is settled as the date's last ride ends, and still counts as one of the three" {
   set_time_limit(120s)

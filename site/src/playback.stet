@@ -33,6 +33,9 @@ pub var is_lingering = false
 // Time and its keys wait while this is true.
 pub var is_planning = false
 
+// How often Go there has been used, so that a phone's map can find her again each time.
+pub var trips = 0
+
 // How long the calendar has really been running.
 pub var seconds = 0.0
 
@@ -139,6 +142,14 @@ pub fn skip_ahead() {
     and diary.stops_at_next_wait(old book.page, book.page)
 
   book.skip_ahead()
+  @is_lingering = false
+}
+
+pub fn go_to_party() {
+  date = parties.next(book.page) else return
+  book.skip_to(date)
+  @trips += 1
+  @is_paused = true
   @is_lingering = false
 }
 
