@@ -129,6 +129,7 @@ dialog.almanac { --drop: max(4px, 50dvh - 340px); margin-top: var(--drop); width
 .almanac h3 { margin: 0; font-size: 0.9rem; font-weight: 400; letter-spacing: 0 }
 .almanac .booked { display: grid; grid-template-columns: repeat(3, 1fr); gap: 4px; margin: 4px 0 0; padding: 0; outline: none; font-size: 0.9rem }
 .booked li { display: flex; flex-wrap: wrap; align-items: center; justify-content: center; margin: 0; padding: 2px 0; border-radius: var(--wonky); background: var(--highlighter); white-space: nowrap }
+.booked span { padding: 0 6px; color: var(--navy); line-height: 32px }
 .booked button { height: 32px; min-height: 0; padding: 0 6px; border: 0; background: none; font-size: inherit; text-decoration: underline }
 
 .bend { position: absolute; translate: -50% -50% }

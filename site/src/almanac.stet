@@ -7,6 +7,7 @@ import ./playback
 import ./rules/bookings { Refusal }
 import ./rules/calendar { Date, Month, clock_text, date_name, month_of }
 import ./rules/squares { Square }
+import ./rules/tides
 
 live today = book.page.today()
 live booked = book.page.parties.dates.sorted()
@@ -115,9 +116,16 @@ pub view Almanac() {
       for date in @booked {
         <li>
           <strong>{date_name(date)}</strong>
-          <button aria-label="Call off {date_name(date)}" on.click={call_off(date)}>
-            "Call off"
-          </button>
+          if playback.outcomes.first_where(over => tides.date_of(over.tide) == date)
+              is some(outcome) {
+            <span>
+              if outcome.is_triumph { "Triumph" } else { "Washout" }
+            </span>
+          } else {
+            <button aria-label="Call off {date_name(date)}" on.click={call_off(date)}>
+              "Call off"
+            </button>
+          }
         </li>
       }
     </ul>

@@ -183,3 +183,37 @@ test "in a short window, the month and the answer stay in sight" {
     }
   }
 }
+
+test "a party's Call off gives way to its outcome as it's settled, and its date is still refused" {
+  set_time_limit(120s)
+  tab = open_paused()
+
+  // The last ride of 9 January ends on beat 14,040 of its outing.
+  for (beat, listed) in [(14_039, "Call off"), (14_040, "Washout")] {
+    reopen_at(tab, 16, beat, rest: `"flags":[],"parties":[8]`)
+    tab.click("Plan a party")
+    expect text_of(tab, ".booked li > *") == "9 January | {listed}"
+    expect press_date(tab, "9 January")
+      == "It's too late to call off 9 January. That takes seven days' notice."
+    expect text_of(tab, ".almanac h3") == "Parties booked: 1 of 3"
+  }
+}
+
+test "a washout, a triumph and a party to come can all be read on the smallest phone" {
+  set_time_limit(120s)
+  tab = open_paused()
+  tab.resize(320, 568)
+  reopen_at(tab, 520, 4_000, rest: `"flags":[],"parties":[269,60,75]`)
+  tab.click("Plan a party")
+  expect text_of(tab, ".booked li > *")
+    == "2 March | Washout | 17 March | Triumph | 27 September | Call off"
+  expect text_of(tab, ".booked button") == "Call off"
+
+  tab.scroll_by(css(".almanac"), 0.0, 200.0)
+  expect not tab.overflows_horizontally(css(".almanac"))
+  notice = tab.bounding_box(css("#notice"))
+  for box in tab.bounding_boxes(css(".booked li > *")) {
+    expect box.x >= 0.0 and box.x + box.width <= 320.0
+    expect box.y >= notice.y + notice.height and box.y + box.height <= 568.0
+  }
+}
