@@ -4,8 +4,8 @@ import ./drawing/course
 import ./drawing/felt
 import ./drawing/point { Point }
 import ./helpers {
-  expect_clear_homecoming, frame, hex, lawn, hurry_to, map_color, open_paused, play_for, reopen_at,
-  shows, text_of,
+  Line, expect_clear_homecoming, frame, hex, lawn, hurry_to, map_color, open_paused, play_for,
+  point_at_map, read_canvas, reopen_at, shows, text_of,
 }
 
 with test_tabs
@@ -83,4 +83,40 @@ test "her head, the bubble and a flag at home are clear of one another, from the
   // A second later she's at the top of a leap.
   play_for(tab, "Stroll", 1s)
   expect_clear_homecoming(tab, lawn, 11.0)
+}
+
+// What's written on the flag whose cloth has this middle, if every stroke of it shows.
+fn label_at(tab: BrowserTab, middle: Point) -> Text? {
+  line = Line { middle: middle.moved(0.0, 5.0), size: 13.5, is_white: true }
+  read_canvas(tab, "#markers", line, ["this ride", "next bore"])
+}
+
+test "a flag that would cover another flies just above it, with its pole behind the other's label" {
+  set_time_limit(120s)
+  tab = open_paused()
+  for (ridden, waiting) in [(151, 151), (138, 142), (142, 138)] {
+    reopen_at(tab, 0, 9_000, rest: "\"flags\":[[0,{ridden}],[1,{waiting}]]")
+    lower = course.at(F64(ridden)).moved(36.0, -47.0)
+    upper = Point(course.at(F64(waiting)).x + 36.0, lower.y - 31.0)
+    expect label_at(tab, lower) == "this ride" and label_at(tab, upper) == "next bore"
+  }
+}
+
+test "the flag under the pointer covers neither label" {
+  set_time_limit(120s)
+  tab = open_paused()
+  reopen_at(tab, 0, 9_000, rest: `"flags":[[0,137],[1,137]]`)
+  point_at_map(tab, course.at(138.0))
+  edge = course.at(137.0).moved(30.0, -37.5)
+  colors = [0.0, -31.0, -62.0].map(up => map_color(tab, "#markers", edge.moved(0.0, up)))
+  expect hex(colors[0]) == felt.ink and hex(colors[1]) == felt.red and 150 < colors[2].a < 220
+}
+
+test "two flags at home both bend aside, and leave her and the bubble clear" {
+  set_time_limit(300s)
+  tab = open_paused()
+  reopen_at(tab, 118, 25_000, rest: `"flags":[[118,200],[119,200]]`)
+  play_for(tab, "Stroll", 1s)
+  expect_clear_homecoming(tab, lawn, 11.0)
+  expect label_at(tab, course.at(200.0).moved(-76.0, -78.0)) == "next bore"
 }
