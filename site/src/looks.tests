@@ -4,8 +4,8 @@ import ./drawing/course
 import ./drawing/felt
 import ./drawing/point { Point }
 import ./helpers {
-  Line, expect_clear_homecoming, frame, hex, lawn, hurry_to, map_color, open_paused, play_for,
-  point_at_map, read_canvas, reopen_at, shows, text_of,
+  Line, expect_clear_homecoming, frame, hex, is_unflagged, lawn, hurry_to, map_color, open_paused,
+  play_for, point_at_map, read_canvas, reopen_at, shows, text_of,
 }
 
 with test_tabs
@@ -119,4 +119,34 @@ test "two flags at home both bend aside, and leave her and the bubble clear" {
   play_for(tab, "Stroll", 1s)
   expect_clear_homecoming(tab, lawn, 11.0)
   expect label_at(tab, course.at(200.0).moved(-76.0, -78.0)) == "next bore"
+}
+
+test "her outcry and two flags just past where she sinks can each be read whole" {
+  set_time_limit(300s)
+  tab = open_paused()
+  tab.type("Flag", "151")
+  play_for(tab, "Trot", 500ms)
+  tab.type("Flag", "151")
+  play_for(tab, "Trot", 1s)
+  (bubble, foot) = (course.at(147.0).moved(-14.0, -92.0), course.at(151.0))
+  cry = Line { middle: bubble.moved(0.3, 6.0), size: 19.0, tilt: -0.05 }
+  expect read_canvas(tab, "#action", cry, ["It's fizzled out!"]) == "It's fizzled out!"
+  expect is_unflagged(tab, bubble, 72, 12)
+  above = Point(foot.x + 36.0, bubble.y - 42.0)
+  expect label_at(tab, above) == "this ride"
+  expect label_at(tab, above.moved(0.0, -31.0)) == "next bore"
+
+  // They come down again as she trudges home.
+  play_for(tab, "Trot", 500ms)
+  expect label_at(tab, foot.moved(36.0, -47.0)) == "this ride"
+  expect label_at(tab, foot.moved(36.0, -78.0)) == "next bore"
+}
+
+test "nothing covers the outcry, even a flag's foot or the flag under the pointer" {
+  set_time_limit(300s)
+  tab = open_paused()
+  reopen_at(tab, 0, 22_000, rest: `"flags":[[0,158],[1,160]]`)
+  point_at_map(tab, course.at(154.0))
+  expect shows(tab, "#action", felt.white, course.at(147.0).moved(-14.0, -107.0))
+  expect is_unflagged(tab, course.at(147.0).moved(-14.0, -92.0), 72, 12)
 }

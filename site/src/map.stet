@@ -37,6 +37,7 @@ live marked = Markers {
   hovered: if playback.next_tide is none { none } else { @hovered },
   recalled: margin.picked?.distance,
   is_home: @pictured.is_over and @pictured.ride.ending == :home,
+  outcry: action.bubble_of(@frame),
 }
 
 fn step_under(event: PointerEvent) -> Step? {

@@ -8,6 +8,7 @@ import ../rules/rides { Bore, Ride }
 import ../rules/river { home }
 import ../rules/tides
 import ../rules/weather
+import ./bubble { Bubble }
 import ./course { sea_steps }
 import ./cows
 import ./felt { Pen, faintly, placed, wobble }
@@ -34,7 +35,7 @@ pub fn draw(pen: Pen, frame: Frame) {
   // Every frame has its own moment's moon, and its own ride's wind and outcry.
   claim before sky.draw_moon(_, _, _, phase) { identical(phase, moon.phase(frame.now)) }
   claim before sky.draw_wind(_, wind, _) { wind == rides.bore_of(frame.ride.tide).wind }
-  claim before draw_speech(_, _, words) {
+  claim before Bubble.draw(_, _, words) {
     words == remarks.outcry(frame.ride.ending) and frame.beat >= outing.finish(frame.ride)
   }
 
@@ -52,7 +53,7 @@ pub fn draw(pen: Pen, frame: Frame) {
   }
 
   claim if frame.is_blur {
-    felt.write(words: ending.label) called and draw_speech never called
+    felt.write(words: ending.label) called and Bubble.draw never called
   }
 
   // The label gives the wave's height at the step that she has reached.
@@ -80,26 +81,24 @@ pub fn draw(pen: Pen, frame: Frame) {
   draw_surfer(pen, frame.ride, scene, her, frame.seconds)
   if frame.is_blur {
     felt.write(pen, frame.ride.ending.label, beside_the_moon, 26.0, align: :left)
-  } else if scene.stage is :sinking | :celebrating {
-    // She's far taller leaping on her lawn than she is in the river.
-    speaker = if scene.stage == :celebrating { her.moved(0.0, -30.0) } else { her }
-    draw_speech(pen, speaker, remarks.outcry(frame.ride.ending))
   }
 
+  if bubble_of(frame) is some(speech) { speech.draw(pen, remarks.outcry(frame.ride.ending)) }
   if scene.stage == :riding {
     step = (beat - outing.launch) / outing.beats_a_step
     draw_tag(pen, her.moved(0.0, 26.0), bore.height_at(step))
   }
 }
 
-fn draw_speech(pen: Pen, speaker: Point, words: Str) {
-  placed(pen, speaker.moved(-14.0, -92.0), tilt: -0.05, () => {
-    bubble = felt.blob(Point(0.0, 0.0), 24.0 + 4.2 * F64(words.size), 23.0)
-    felt.shape(pen, "M-10 18 L4 44 L6 18", felt.white)
-    felt.fill(pen, bubble, felt.white)
-    felt.stroke(pen, bubble, felt.ink, 2.0)
-    felt.write(pen, words, Point(0.0, 6.0), 19.0)
-  })
+// Where her outcry is, if the frame has one.
+pub fn bubble_of(frame: Frame) -> Bubble? {
+  scene = outing.scene_at(frame.ride, frame.beat)
+  if frame.is_blur or scene.stage is not :sinking | :celebrating { return none }
+
+  // She's far taller leaping on her lawn than she is in the river.
+  her = whereabouts(frame.ride, scene)
+  speaker = if scene.stage == :celebrating { her.moved(0.0, -30.0) } else { her }
+  Bubble(speaker, remarks.outcry(frame.ride.ending))
 }
 
 fn draw_tag(pen: Pen, spot: Point, height: Int) {

@@ -1,14 +1,22 @@
 // What the reader adds to the map.
 import ../rules/river { Step, distance_text }
 import ./area { Area }
+import ./bubble { Bubble }
 import ./course
 import ./felt { Pen }
 import ./point { Point }
 
 // `ridden` is the flag for the ride that has begun, and `waiting` is the one for the next bore.
 // `hovered` is where a click would plant one, and `recalled` is the end of an earlier ride.
-// `is_home` is whether she's cheering in her garden.
-pub data Markers { ridden: Step?, waiting: Step?, hovered: Step?, recalled: Step?, is_home: Bool }
+// `is_home` is whether she's cheering in her garden, and `outcry` is where she's crying out.
+pub data Markers {
+  ridden: Step?,
+  waiting: Step?,
+  hovered: Step?,
+  recalled: Step?,
+  is_home: Bool,
+  outcry: Bubble?,
+}
 
 // From this step on, a flag flies over her garden.
 const near_the_garden = 190
@@ -34,12 +42,15 @@ pub fn draw(pen: Pen, markers: Markers) {
       :hovered => felt.faintly(pen, 0.7, () => flag.draw(pen, distance_text(flag.step), felt.red))
     }
   }
+
+  if markers.outcry is some(speech) { speech.rub_out(pen) }
 }
 
-// Each flag flies above any earlier one that it would cover.
+// Each flag flies above her outcry, or an earlier flag, if it would cover that.
 fn Markers.flags(self) -> List<Flag> {
   hovered = if @hovered == @waiting or @hovered == @ridden { none } else { @hovered }
   var flags = List<Flag>(), taken = List<Area>()
+  if @outcry is some(speech) { taken.push(speech.area()) }
   for (kind, spot) in [(Kind.ridden, @ridden), (Kind.waiting, @waiting), (Kind.hovered, hovered)] {
     step = spot else continue
 
