@@ -30,7 +30,8 @@ pub fn skip_ahead() {
 }
 
 pub fn skip_to(date: Date) {
-  claim diary.only_plays_on(old @page, @page)
+  claim diary.only_plays_on(old @page, @page) and diary.stops_for_first_bore(old @page, @page, date)
+  claim diary.could_be_skipped_to(old @page, @page)
   claim shelf.is_refused or shelf.latest == @page.to_text()
 
   @page.skip_to(date)

@@ -146,8 +146,23 @@ pub fn skip_ahead() {
 }
 
 pub fn go_to_party() {
+  claim @pace == old @pace
+  claim diary.only_plays_on(old book.page, book.page)
+  claim diary.could_be_skipped_to(old book.page, book.page)
+  claim if parties.next(old book.page) is some(party) {
+    diary.stops_for_first_bore(old book.page, book.page, party) and @is_paused and not @is_lingering
+  } else {
+    identical(book.page, old book.page)
+      and @is_paused == old @is_paused
+      and @is_lingering == old @is_lingering
+  }
+
+  // It books no party, and calls none off.
+  claim book.page.parties.dates == (old book.page).parties.dates
+
   date = parties.next(book.page) else return
   book.skip_to(date)
+  prove @pace == old @pace
   @trips += 1
   @is_paused = true
   @is_lingering = false

@@ -7,6 +7,8 @@ pub fn Area.overlaps(self, other: Area) -> Bool {
 
 // Goes straight up, no further than it has to. It passes each of the others once at most.
 pub fn Area.lifted_clear_of(self, others: [Area]) -> Area {
+  claim every other in others { not result.overlaps(other) }
+
   var lifted = copy self
   while others.first_where(other => lifted.overlaps(other)) is some(in_the_way) {
     lifted.top = in_the_way.top - (@bottom - @top)

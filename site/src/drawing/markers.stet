@@ -48,6 +48,14 @@ pub fn draw(pen: Pen, markers: Markers) {
 
 // Each flag flies above her outcry, or an earlier flag, if it would cover that.
 fn Markers.flags(self) -> List<Flag> {
+  claim every flag in result {
+    if @outcry is some(speech) { not flag.cloth.overlaps(speech.area()) }
+  }
+
+  claim every later in 0..result.size {
+    every earlier in 0..later { not result[later].cloth.overlaps(result[earlier].cloth) }
+  }
+
   hovered = if @hovered == @waiting or @hovered == @ridden { none } else { @hovered }
   var flags = List<Flag>(), taken = List<Area>()
   if @outcry is some(speech) { taken.push(speech.area()) }

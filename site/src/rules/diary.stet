@@ -79,6 +79,49 @@ pub spec fn stops_at_next_wait(was: Diary, now: Diary) -> Bool {
     and (now.is_over() or (now.beat() == outing.arrival and now.played > was.played))
 }
 
+// She's waiting for a date's first bore, 50 minutes before it, with its flag still to be planted.
+// If she had already got that far, no time has passed.
+pub spec fn stops_for_first_bore(was: Diary, now: Diary, date: Date) -> Bool {
+  opaque
+
+  tide = tides.first_on(was.year, date)
+  if was.played >= (tide - tides.first_of(was.year)) * outing.length + outing.arrival {
+    return now.played == was.played
+  }
+
+  now.beat() == outing.arrival
+    and now.next_tide() == tide
+    and now.now() == tides.time_of(tide) - 50 * calendar.minute
+}
+
+// The page after Next tide has been pressed that many times.
+pub spec fn after_skips(page: Diary, count: Int) -> Diary {
+  if count <= 0 { return page }
+  var later = after_skips(page, count - 1)
+  later.skip_ahead()
+  later
+}
+
+// Pressing Next tide often enough would give this very page, so it has the same strokes, score and
+// triumphs.
+pub spec fn could_be_skipped_to(was: Diary, now: Diary) -> Bool {
+  opaque
+
+  identical(now, after_skips(was, waits_begun(now) - waits_begun(was)))
+}
+
+spec fn waits_begun(page: Diary) -> Int { (page.played - outing.arrival) / outing.length }
+
+proof fn skips_from_wait_to_wait(page: Diary, count: Int) {
+  spec played = (waits_begun(page) + count) * outing.length + outing.arrival
+
+  require count >= 1 and played <= page.last_beat()
+
+  claim only_plays_on(page, after_skips(page, count)) and after_skips(page, count).played == played
+
+  if count > 1 { skips_from_wait_to_wait(page, count - 1) }
+}
+
 // She has set off on one of the year's rides home.
 pub spec fn has_headed_home(page: Diary) -> Bool {
   any i in 0..page.plan.size {
@@ -199,9 +242,14 @@ pub fn Diary.skip_ahead(edit self) {
 
 // Skips to her arrival at the slipway for a date's first bore, unless that has been and gone.
 pub fn Diary.skip_to(edit self, date: Date) {
+  claim only_plays_on(old self, self) and stops_for_first_bore(old self, self, date)
+  claim could_be_skipped_to(old self, self)
+
   index = tides.first_on(@year, date) - tides.first_of(@year)
   to_go = index * outing.length + outing.arrival - @played
-  if to_go > 0 { @play(to_go) }
+  if to_go <= 0 { return }
+  proof skips_from_wait_to_wait(self, index - waits_begun(self))
+  @play(to_go)
 }
 
 // How long it is until she sets off on the year's first ride home, unless she already has.

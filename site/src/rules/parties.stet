@@ -125,3 +125,28 @@ pub proof fn none_is_settled_twice(page: Diary, earlier: Int, later: Int) {
   prove one.tide < other.tide
   one_ride_decides(page, one.tide, other.tide)
 }
+
+// Going to the next party never runs past it, or past any other.
+pub proof fn a_trip_settles_none(was: Diary, now: Diary, date: Date, outcome: Outcome) {
+  require next(was) == date
+  require diary.only_plays_on(was, now) and diary.stops_for_first_bore(was, now, date)
+  claim settled(now).has(outcome) == settled(was).has(outcome)
+
+  is_settled_as_the_ride_ends(was, outcome)
+  is_settled_as_the_ride_ends(now, outcome)
+  spec ride = ride_on(outcome.tide)
+  prove outcome_of(now, ride) == outcome_of(was, ride)
+  if settled(now).has(outcome) and not was.finished().has(ride) {
+    // The ride would have been on an earlier date, whose party an earlier ride had settled.
+    prove is_in(was.year, outcome.tide)
+    prove tides.first_of(was.year) + was.finished().size <= outcome.tide
+    prove outcome.tide < tides.first_on(was.year, date)
+    tides.dates_count_from_new_year(was.year, outcome.tide)
+    prove date_of(outcome.tide) < date
+    prove is_settled(was, date_of(outcome.tide))
+    prove every other in settled(was) { date_of(other.tide) < date_of(outcome.tide) } by {
+      is_settled_as_the_ride_ends(was, other)
+      one_ride_decides(was, other.tide, outcome.tide)
+    }
+  }
+}

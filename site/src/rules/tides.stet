@@ -43,7 +43,13 @@ pub fn count_in(year: Year) -> Int {
   first_from(new_year(year) + year_length) - first_of(year)
 }
 
-pub fn first_on(year: Year, date: Date) -> Tide { first_from(new_year(year) + date * day) }
+// A date's first bore. Every date has one.
+pub fn first_on(year: Year, date: Date) -> Tide {
+  claim is_in(year, result) and day_of(result) == (year - 1) * 365 + date
+  claim every earlier: Tide { earlier >= result or day_of(earlier) < day_of(result) }
+
+  first_from(new_year(year) + date * day)
+}
 
 // When each of a date's bores comes.
 pub fn times_on(year: Year, date: Date) -> List<Time> {
