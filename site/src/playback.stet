@@ -162,7 +162,11 @@ pub fn go_to_party() {
 
   date = parties.next(book.page) else return
   book.skip_to(date)
+
+  // Without these, the proof takes a long search.
   prove @pace == old @pace
+  prove diary.only_plays_on(old book.page, book.page)
+
   @trips += 1
   @is_paused = true
   @is_lingering = false

@@ -143,7 +143,6 @@ pub proof fn a_trip_settles_none(was: Diary, now: Diary, date: Date, outcome: Ou
     prove outcome.tide < tides.first_on(was.year, date)
     tides.dates_count_from_new_year(was.year, outcome.tide)
     prove date_of(outcome.tide) < date
-    prove is_settled(was, date_of(outcome.tide))
     prove every other in settled(was) { date_of(other.tide) < date_of(outcome.tide) } by {
       is_settled_as_the_ride_ends(was, other)
       one_ride_decides(was, other.tide, outcome.tide)
