@@ -1,6 +1,7 @@
 // The state of the calendar: where it has got to, and how fast it's going.
 import widgets/dialog
 import ./book
+import ./rules/calendar { Date }
 import ./rules/diary
 import ./rules/outing
 import ./rules/parties
@@ -160,13 +161,16 @@ pub fn go_to_party() {
   // It books no party, and calls none off.
   claim book.page.parties.dates == (old book.page).parties.dates
 
-  date = parties.next(book.page) else return
+  if parties.next(book.page) is some(date) { pause_at(date) }
+}
+
+fn pause_at(date: Date) {
+  claim @is_paused and not @is_lingering and @pace == old @pace
+  claim diary.only_plays_on(old book.page, book.page)
+  claim diary.stops_for_first_bore(old book.page, book.page, date)
+  claim diary.could_be_skipped_to(old book.page, book.page)
+
   book.skip_to(date)
-
-  // Without these, the proof takes a long search.
-  prove @pace == old @pace
-  prove diary.only_plays_on(old book.page, book.page)
-
   @trips += 1
   @is_paused = true
   @is_lingering = false
