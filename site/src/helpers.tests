@@ -49,6 +49,10 @@ pub fn skip_tides(tab: BrowserTab, count: Int) {
 
 pub fn text_of(tab: BrowserTab, selector: Str) -> Text { tab.texts(css(selector)).join(" | ") }
 
+pub fn is_paused_at_a_stroll(tab: BrowserTab) -> Bool {
+  tab.is_visible("Play") and text_of(tab, "[aria-pressed=true]") == "Stroll"
+}
+
 pub fn strokes(tab: BrowserTab) -> Int? {
   (try tab.attribute(css("#fringe"), "aria-valuemax")).to_int()
 }

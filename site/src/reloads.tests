@@ -3,7 +3,7 @@ import test_tabs { BrowserTab, css, wait }
 import ./drawing/course
 import ./drawing/felt
 import ./helpers {
-  click_map, frame, hurry_to, open_paused, open_phone, play_for, reload, shows, skip_tides, strokes,
+  click_map, frame, hurry_to, is_paused_at_a_stroll, open_paused, open_phone, play_for, reload, shows, skip_tides, strokes,
   text_of,
 }
 
@@ -11,10 +11,6 @@ with test_tabs
 
 const no_flag = "Where will she sink? Click the river to plant a flag, or slide one."
 const no_score = "Click a bend's name to peek at its depth."
-
-fn is_paused_at_a_stroll(tab: BrowserTab) -> Bool {
-  tab.is_visible("Play") and text_of(tab, "[aria-pressed=true]") == "Stroll"
-}
 
 test "a reload keeps the moment, the strokes, the flags and the score" {
   tab = open_paused()
