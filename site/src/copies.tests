@@ -1,12 +1,18 @@
 // Several copies of the page, which all keep their diary in the same browser.
+import json { Json }
+import random
 import test_tabs { BrowserTab, css, open_blank_tab, wait }
+import ./drawing/course
 import ./helpers {
-  book_parties, frame, is_paused_at_a_stroll, news, open_paused, reload, strokes, text_of,
+  book_parties, click_map, reopen_at, turn_to, frame, is_paused_at_a_stroll, news, open_paused,
+  reload, strokes, text_of,
 }
+import ./rules/calendar { clock_text, date_text }
+import ./rules/tides
 
 with test_tabs
 
-const carried_on = "The diary was carried on elsewhere, so this page has caught up."
+const carried_on = "The diary was carried on elsewhere."
 
 fn open_playing() -> BrowserTab {
   tab = open_blank_tab()
@@ -83,4 +89,93 @@ test "a tab trots on when another is opened and changes nothing" {
   wait(3s)
   expect first.is_visible("Pause") and text_of(first, ".paces [aria-pressed=true]") == "Trot"
   expect strokes(first) == 1 and text_of(first, "#trouble p") == ""
+}
+
+const september = `{"year":1,"played":18724000,"flags":[[0,100]],"parties":[269]}`
+
+test "whatever is pressed on a page that hasn't heard of a change is dropped, and it catches up" {
+  set_time_limit(300s)
+  press = each(
+    "Next tide",
+    "n",
+    "Go there",
+    "g",
+    "Gallop",
+    "slider",
+    "river",
+    "date",
+    "Call off",
+    "Turn the page",
+  )
+  tab = open_paused()
+  (tide, beat) = if press == "Turn the page" { (704, 35_999) } else { (0, 4_000) }
+  reopen_at(tab, tide, beat, rest: `"flags":[],"parties":[20]`)
+  if press is "date" | "Call off" { tab.click("Plan a party") }
+
+  tab.store(:local, "diary", september, is_heard: false)
+  match press {
+    "n" | "g" => tab.press(press)
+    "slider" => tab.type("Flag", "50")
+    "river" => click_map(tab, course.at(50.0))
+    "date" => tab.click(css(turn_to(tab, "25 December")))
+    "Call off" => tab.click("Call off 21 January")
+    else => tab.click(press)
+  }
+
+  wait(1s)
+  expect tab.stored(:local, "diary") == september
+  expect_september(tab)
+  expect text_of(tab, "#trouble p") == carried_on
+  expect tab.value("Flag") == "0" and not tab.is_visible(css(".almanac"))
+}
+
+data Kept { played: Int = 0, flags: Map<Int, Int> = Map(), parties: List<Int> = [] }
+Kept is Json
+
+test "only Start over loses anything that was kept, whatever is done in three copies" {
+  set_time_limit(300s)
+  var dice = random.new(each(1, 2, 3))
+  tabs = [open_paused(), open_paused(), open_paused()]
+  var front = 0, kept = Kept {}
+  for tab in tabs[1..] { tab.hide() }
+  for turn in 0..40 {
+    tab = tabs[front]
+    match dice.below(16) {
+      0..=5 => {
+        tab.hide()
+        front = dice.below(3)
+        tabs[front].show()
+      }
+      6..=8 => tab.click("Next tide")
+      9..=10 => tab.type("Flag", "{1 + turn}")
+      11..=12 => tab.click("Trot")
+      13 => {
+        tab.click("Plan a party")
+        tab.click(
+          css("#date-{[14, 21, 28].first_where(date => not kept.parties.has(date)) else 0}")
+        )
+        tab.click("Close")
+      }
+      14 => reload(tab)
+      else => {
+        tab.click("Start over")
+        tab.click("Yes")
+        kept = Kept {}
+      }
+    }
+
+    wait(frame)
+    now = json.decode<Kept>(tab.stored(:local, "diary") else continue)
+    expect now.played >= kept.played and kept.parties.all(date => now.parties.has(date))
+
+    // A flag is only ever moved upstream here.
+    expect kept.flags.all((tide, step) => now.flags.get(tide) is some(flag) and flag >= step)
+    kept = now
+
+    // The copy in front shows the kept diary.
+    next = (kept.played + 27_000) / 36_000
+    time = tides.time_of(next)
+    expect text_of(tabs[front], ".slip h2") == "Next bore: {date_text(time)}, {clock_text(time)}"
+    expect tabs[front].value("Flag") == "{kept.flags.get(next) else 0}"
+  }
 }

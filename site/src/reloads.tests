@@ -3,8 +3,8 @@ import test_tabs { BrowserTab, css, wait }
 import ./drawing/course
 import ./drawing/felt
 import ./helpers {
-  click_map, frame, hurry_to, is_paused_at_a_stroll, open_paused, open_phone, play_for, reload, shows, skip_tides, strokes,
-  text_of,
+  click_map, frame, hurry_to, is_paused_at_a_stroll, open_paused, open_phone, play_for, reload,
+  shows, skip_tides, strokes, text_of,
 }
 
 with test_tabs

@@ -16,6 +16,11 @@ fn make_out(kept: Text?) -> Found {
   if Diary.from_text(text) is some(page) { :page(page) } else { :unreadable }
 }
 
+// Whether what's kept is a diary, and not the one that was last seen.
+spec fn is_news(kept: Text?, seen: Text?) -> Bool {
+  kept != seen and kept is some(text) and Diary.from_text(text) is not none
+}
+
 // What this tab last found there or put there.
 pub var latest = Storage.get(:local, storage_key)
 
@@ -29,6 +34,11 @@ pub var is_refused = false
 pub fn keep(page: Diary) {
   claim before Storage.set(area, name, text) {
     area == :local and name == storage_key and text == page.to_text()
+  }
+
+  // It never replaces a diary that this page hasn't seen.
+  claim before Storage.set(area, name, _) {
+    last Storage.get(area, name) returned kept and not is_news(kept, old @latest)
   }
 
   claim @is_refused or @latest == page.to_text()
