@@ -32,6 +32,7 @@ claim never uses Diary.from_text except [shelf.make_out]
 // Nothing is kept but the page that's open.
 claim never uses Storage.set except [shelf.keep, shelf.clear]
 claim never uses shelf.clear except [book.start_over]
+claim never uses shelf.catch_up except [book.catch_up]
 
 claim never uses shelf.keep except [
   book.play,
@@ -49,8 +50,9 @@ claim never uses book.play except [playback.play]
 claim never uses book.skip_ahead except [playback.skip_ahead]
 claim never uses book.skip_to except [playback.go_to_party]
 
-// It only goes back when someone has said yes.
+// It only goes back when someone has said yes, or to catch up with the diary that's kept.
 claim before book.start_over() { dialog.confirm returned true }
+claim never uses book.catch_up except [playback.catch_up]
 
 // Only the river and the slider plant flags, and only the button at the year's end turns the page.
 claim never uses book.plant_flag except [RiverMap, Forecast]

@@ -1,6 +1,6 @@
 // The page of the diary that's open. Only a var's own file can assign it, so keep tasks and views
-// out of this one, and give each function a claim. Each change ends with the page on the shelf, so
-// nothing is ever drawn that a reload could take back.
+// out of this one, and give each function a claim. Each change ends with the page on the shelf, or
+// with finding that it's out of date, so nothing is ever drawn that a reload could take back.
 import ./rules/bookings { Refusal }
 import ./rules/calendar { Date }
 import ./rules/diary { Diary }
@@ -15,7 +15,7 @@ pub var page = first_page()
 
 pub fn play(beats: Size) {
   claim diary.only_plays_on(old @page, @page)
-  claim shelf.is_refused or shelf.latest == @page.to_text()
+  claim shelf.is_out_of_date or shelf.is_refused or shelf.latest == @page.to_text()
 
   @page.play(beats)
   shelf.keep(@page)
@@ -23,7 +23,7 @@ pub fn play(beats: Size) {
 
 pub fn skip_ahead() {
   claim diary.only_plays_on(old @page, @page) and diary.stops_at_next_wait(old @page, @page)
-  claim shelf.is_refused or shelf.latest == @page.to_text()
+  claim shelf.is_out_of_date or shelf.is_refused or shelf.latest == @page.to_text()
 
   @page.skip_ahead()
   shelf.keep(@page)
@@ -32,7 +32,7 @@ pub fn skip_ahead() {
 pub fn skip_to(date: Date) {
   claim diary.only_plays_on(old @page, @page) and diary.stops_for_first_bore(old @page, @page, date)
   claim diary.could_be_skipped_to(old @page, @page)
-  claim shelf.is_refused or shelf.latest == @page.to_text()
+  claim shelf.is_out_of_date or shelf.is_refused or shelf.latest == @page.to_text()
 
   @page.skip_to(date)
   shelf.keep(@page)
@@ -45,7 +45,7 @@ pub fn turn_page() {
     identical(@page, old @page)
   }
 
-  claim shelf.is_refused or shelf.latest == @page.to_text()
+  claim shelf.is_out_of_date or shelf.is_refused or shelf.latest == @page.to_text()
 
   @page.turn_page()
   shelf.keep(@page)
@@ -54,7 +54,7 @@ pub fn turn_page() {
 pub fn plant_flag(step: Step) {
   claim diary.only_flags_the_next(old @page, @page)
   claim if @page.next_tide() is some(tide) { @page.flag_for(tide) == step }
-  claim shelf.is_refused or shelf.latest == @page.to_text()
+  claim shelf.is_out_of_date or shelf.is_refused or shelf.latest == @page.to_text()
 
   @page.plant_flag(step)
   shelf.keep(@page)
@@ -68,7 +68,9 @@ pub fn book_party(date: Date) -> Refusal? {
     identical(@page, old @page)
   }
 
-  claim if result is none { shelf.is_refused or shelf.latest == @page.to_text() }
+  claim if result is none {
+    shelf.is_out_of_date or shelf.is_refused or shelf.latest == @page.to_text()
+  }
 
   refusal = @page.book_party(date)
   if refusal is none { shelf.keep(@page) }
@@ -83,16 +85,27 @@ pub fn call_off_party(date: Date) -> Refusal? {
     identical(@page, old @page)
   }
 
-  claim if result is none { shelf.is_refused or shelf.latest == @page.to_text() }
+  claim if result is none {
+    shelf.is_out_of_date or shelf.is_refused or shelf.latest == @page.to_text()
+  }
 
   refusal = @page.call_off_party(date)
   if refusal is none { shelf.keep(@page) }
   refusal
 }
 
+pub fn catch_up() {
+  claim every kept: Diary {
+    if shelf.latest == kept.to_text() { @page == kept }
+  }
+
+  shelf.catch_up()
+  @page = first_page()
+}
+
 pub fn start_over() {
   claim identical(@page, Diary(1))
-  claim shelf.is_refused or shelf.latest == @page.to_text()
+  claim shelf.is_out_of_date or shelf.is_refused or shelf.latest == @page.to_text()
 
   shelf.clear()
   @page = Diary(1)

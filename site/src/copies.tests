@@ -129,6 +129,60 @@ test "whatever is pressed on a page that hasn't heard of a change is dropped, an
   expect tab.value("Flag") == "0" and not tab.is_visible(css(".almanac"))
 }
 
+test "a slide that began on the old diary plants nothing in the new one" {
+  set_time_limit(120s)
+  tab = open_paused()
+  tab.store(:local, "diary", september, is_heard: false)
+  tab.point_at("Flag", 60.0, 12.0)
+  tab.pointer_down()
+  tab.point_at("Flag", 160.0, 12.0)
+  tab.pointer_up()
+  expect_september(tab)
+  expect tab.stored(:local, "diary") == september
+}
+
+test "a yes starts over, even if the diary was carried on while the question was open" {
+  set_time_limit(120s)
+  tab = open_paused()
+  tab.click("Start over")
+  tab.store(:local, "diary", september, is_heard: each(true, false))
+  tab.click("Yes")
+  expect strokes(tab) == 0 and text_of(tab, "#trouble p") == ""
+  reload(tab)
+  expect strokes(tab) == 0
+}
+
+test "a page that finds nothing readable kept carries on, and keeps its own diary" {
+  set_time_limit(120s)
+  tab = open_paused()
+  tab.click("Canter")
+  wait(1s)
+  tab.store(:local, "diary", each(none, some("moo"), some(`{"year":0,"played":4000,"flags":[]}`)))
+  wait(1s)
+  expect tab.is_visible("Pause") and strokes(tab) == 4 and text_of(tab, "#trouble p") == ""
+  reload(tab)
+  expect strokes(tab) == 4
+}
+
+test "catching up ends the slowing down and the old troubles, and lets go of a picked stroke" {
+  set_time_limit(120s)
+  tab = open_paused()
+  tab.store(:local, "diary", "moo")
+  reload(tab)
+  tab.set_storage_full(true)
+  tab.click("Gallop")
+  wait(9s)
+  tab.press_in(css("#fringe"), "left")
+  expect tab.is_visible(css(".whisper")) and tab.count(css("#trouble p")) == 2
+  expect text_of(tab, ".notebook h2") == "Looking back"
+
+  tab.set_storage_full(false)
+  tab.store(:local, "diary", `{"year":1,"played":112000,"flags":[]}`)
+  wait(frame)
+  expect strokes(tab) == 3 and is_paused_at_a_stroll(tab) and not tab.is_visible(css(".whisper"))
+  expect text_of(tab, ".notebook h2, #trouble p") == "My notebook | {carried_on}"
+}
+
 data Kept { played: Int = 0, flags: Map<Int, Int> = Map(), parties: List<Int> = [] }
 Kept is Json
 

@@ -28,6 +28,8 @@ pub view Forecast(bore: Bore) {
         }
       </span>
       <input
+        // A slide that began on the old diary doesn't go on in the one that it has caught up with.
+        key={playback.catch_ups}
         type="range"
         aria-label="Flag"
         aria-valuetext={playback.next_flag.map(step => distance_text(step)) else "not planted"}

@@ -9,6 +9,7 @@ pub view Keeping(children: view()) {
       if shelf.found is :unreadable {
         <p>"Couldn't read the old diary, so this is a new one."</p>
       }
+      if shelf.was_carried_on { <p>"The diary was carried on elsewhere."</p> }
       if shelf.is_refused {
         <p>"Your place isn't being kept: the browser won't store it."</p>
       }

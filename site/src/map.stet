@@ -65,7 +65,7 @@ action hold_still() {
 
 // On a narrow screen the map scrolls sideways, and keeps her in view. It only goes to each place
 // once, so that it can be scrolled away while she stands still. A trip to a party counts as a new
-// place, even from the slipway.
+// place, even from the slipway, and so does catching up.
 fn follow_her(window_on_map: HTMLElement) {
   var scrolled_to: (F64, Int)? = none
   loop {
@@ -75,8 +75,9 @@ fn follow_her(window_on_map: HTMLElement) {
 
     middle = action.focus_of(@frame).x / map_width * F64(window_on_map.scroll_width)
     left = middle - F64(window_on_map.client_width) / 2.0
-    if scrolled_to != (left, playback.trips) { window_on_map.scroll_left = left }
-    scrolled_to = (left, playback.trips)
+    place = (left, playback.trips + playback.catch_ups)
+    if scrolled_to != place { window_on_map.scroll_left = left }
+    scrolled_to = place
   }
 }
 

@@ -20,7 +20,7 @@ tested claim (@cursor is none) == (@picked is none)
 pub live insight = insights.after(tides.first_of(playback.year) + playback.ride_count)
 
 task start_afresh {
-  restart on playback.year, playback.ride_count == 0
+  restart on playback.year, playback.ride_count == 0, playback.catch_ups
 
   @cursor = none
 }

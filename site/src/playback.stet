@@ -37,6 +37,9 @@ pub var is_planning = false
 // How often Go there has been used, so that a phone's map can find her again each time.
 pub var trips = 0
 
+// How often this copy of the page has caught up with another, so that views can start afresh.
+pub var catch_ups = 0
+
 // How long the calendar has really been running.
 pub var seconds = 0.0
 
@@ -71,6 +74,20 @@ task run_calendar {
     @seconds += F64(elapsed) / 1000.0
     last_frame = frame
   }
+}
+
+// A hidden copy waits until it's shown, since another may be changing the diary at every frame.
+task watch_the_shelf {
+  loop {
+    await Window.wait_for(["storage", "visibilitychange", "pageshow"])
+    if Window.is_visible() { shelf.look() }
+  }
+}
+
+task stay_up_to_date {
+  run while shelf.is_out_of_date
+
+  catch_up()
 }
 
 fn play(beats: Size) {
@@ -176,10 +193,26 @@ fn pause_at(date: Date) {
   @is_lingering = false
 }
 
+fn catch_up() {
+  claim @is_paused and @pace == :stroll and not @is_lingering
+  claim every kept: diary.Diary {
+    if shelf.latest == kept.to_text() { book.page == kept }
+  }
+
+  book.catch_up()
+  @catch_ups += 1
+  @is_planning = false
+  pause_at_a_stroll()
+}
+
 fn start_over() {
   claim @is_paused and identical(book.page, diary.Diary(1))
 
   book.start_over()
+  pause_at_a_stroll()
+}
+
+fn pause_at_a_stroll() {
   @pace = :stroll
   @is_paused = true
   @is_lingering = false

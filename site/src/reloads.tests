@@ -81,26 +81,6 @@ test "a pause in the middle of a ride is there a week later, in a new tab" {
   expect shows(later, "#action", felt.yellow, course.at(50.0))
 }
 
-test "two tabs play on by themselves, and the whole diary of the one that changed last is kept" {
-  set_time_limit(120s)
-  (one, other) = (open_paused(), open_paused())
-  one.type("Flag", "147")
-  one.click("Canter")
-  other.click("Trot")
-  wait(2s)
-  other.click("Pause")
-  one.click("Pause")
-  one.type("Flag", "30")
-  other.type("Flag", "100")
-  expect (strokes(one), one.value("Flag")) == (4, "30")
-  expect (strokes(other), other.value("Flag")) == (1, "100")
-
-  // Leaving isn't a change, so the first tab doesn't get the last word by it.
-  reload(one)
-  expect (strokes(one), one.value("Flag")) == (1, "100")
-  expect text_of(one, "#verdict") == no_score
-}
-
 test "a press that changes nothing doesn't replace another tab's diary" {
   set_time_limit(120s)
   (one, other) = (open_paused(), open_paused())
