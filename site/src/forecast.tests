@@ -1,11 +1,11 @@
 import test_tabs { BrowserTab }
 import ./drawing/course
 import ./drawing/point { Point }
-import ./helpers { Line, click_map, has_flagpole, open_paused, play_for, read_canvas, text_of }
+import ./helpers {
+  Line, click_map, has_flagpole, no_flag, open_paused, play_for, read_canvas, text_of,
+}
 
 with test_tabs
-
-const no_flag = "Where will she sink? Click the river to plant a flag, or slide one."
 
 test "the forecast gives the next bore's time and height, and what it's up against" {
   tab = open_paused()

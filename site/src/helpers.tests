@@ -8,6 +8,7 @@ import ./rules/calendar { Month, clock_text, date_name, date_text, month_of }
 import ./rules/tides { Tide }
 
 pub const frame = 250ms
+pub const no_flag = "Where will she sink? Click the river to plant a flag, or slide one."
 
 // The page starts paused for someone who has asked for less motion.
 pub fn open_paused() -> BrowserTab {
@@ -23,6 +24,17 @@ pub fn open_paused() -> BrowserTab {
 pub fn open_phone() -> BrowserTab {
   tab = open_paused()
   tab.resize(390, 800)
+  wait(frame)
+  tab
+}
+
+pub fn open_touch_screen(width: Int, height: Int) -> BrowserTab {
+  tab = open_blank_tab()
+  tab.add_touch_screen()
+  tab.set_reduced_motion(true)
+  tab.resize(width, height)
+  tab.set_frame_rate(4)
+  tab.visit("/")
   wait(frame)
   tab
 }
