@@ -6,7 +6,8 @@ import ./rules/calendar { clock_text, date_name, date_text }
 import ./rules/guesses
 import ./rules/parties
 import ./rules/rides { Bore, least_wave }
-import ./rules/river { Step, distance_text, home }
+import ./rules/river { distance_text }
+import ./slider { Slider }
 
 live settled = guesses.settled(book.page)
 
@@ -27,17 +28,8 @@ pub view Forecast(bore: Bore) {
           "Where will she sink? Click the river to plant a flag, or slide one."
         }
       </span>
-      <input
-        // A slide that began on the old diary doesn't go on in the one that it has caught up with.
-        key={playback.catch_ups}
-        type="range"
-        aria-label="Flag"
-        aria-valuetext={playback.next_flag.map(step => distance_text(step)) else "not planted"}
-        min="0"
-        max={home}
-        value={Int(playback.next_flag else 0)}
-        on.input={if Step.of(value) is some(step) { book.plant_flag(step) }}
-      />
+      // A slide that began on the old diary doesn't go on in the one that it has caught up with.
+      <Slider key={playback.catch_ups}/>
     </label>
     <Verdict/>
     <PartyNews/>

@@ -38,7 +38,9 @@ test "a swipe that scrolls leaves the flag alone, and a tap or a slide plants it
   tab.tap("Next tide")
   expect text_of(tab, "#verdict")
     == "She rode 14.7 km, right to your flag! Within 0.5 km: 1 of 1 flag."
-  tab.tap("Flag")
+
+  // The words above it get shorter as it's planted, which `tap` would take for a miss.
+  swipe(tab, 0.5, 0.0, 0.0)
   expect flag(tab) == ("Your flag is at 10.0 km.", "100")
   swipe(tab, 0.5, 175.0, 0.0)
   reload(tab)

@@ -1,0 +1,75 @@
+// The slider that plants the next bore's flag. A browser moves its knob as soon as a finger lands,
+// before anyone can tell whether that finger has come to slide it or to scroll the page.
+import browser
+import ./book
+import ./playback
+import ./rules/river { Step, distance_text, home }
+
+// A finger that has gone this many pixels sideways is past where a browser would begin to scroll.
+const plain_slide = 20.0
+
+// A press that's `undecided` has where it landed, and the step that it would plant.
+type Press = planting | undecided(x: F64, y: F64, step: Step?) | ignored
+
+pub view Slider() {
+  // The keys and the mouse always plant, so that's how it rests.
+  var press = Press.planting
+
+  fn begin(event: PointerEvent) {
+    @press = if event.touch or event.pen {
+      :undecided(event.client_x, event.client_y, none)
+    } else {
+      :planting
+    }
+  }
+
+  fn follow(event: PointerEvent) {
+    :undecided(x, y, _) = @press else return
+    (across, down) = ((event.client_x - x).abs(), (event.client_y - y).abs())
+    if across >= plain_slide and across > 2.0 * down { go_ahead() }
+  }
+
+  fn go_ahead() {
+    if @press is :undecided(_, _, some(step)) { book.plant_flag(step) }
+    @press = :planting
+  }
+
+  fn slide_to(step: Step) {
+    match @press {
+      :planting => book.plant_flag(step)
+      :undecided(x, y, _) => @press = :undecided(x, y, step)
+      :ignored => {}
+    }
+  }
+
+  // A finger that lands on a page that's already scrolling has no pointerdown, or else a touchstart
+  // that can't be canceled. It's the slip that listens, as a near miss counts as on the slider.
+  fn watch_fingers(slider: HTMLElement) {
+    slip = slider.closest(".slip") else panic("the slider is on the slip")
+    slip.on_touchstart(
+      event => if @press is :planting or not event.cancelable { @press = :ignored },
+      passive: false,
+    )
+    slip.on_touchend(event => let_go(event))
+    slip.on_touchcancel(event => let_go(event))
+  }
+
+  fn let_go(event: TouchEvent) {
+    if event.target_touches.is_empty() { @press = :planting }
+  }
+
+  <input
+    type="range"
+    aria-label="Flag"
+    aria-valuetext={playback.next_flag.map(step => distance_text(step)) else "not planted"}
+    min="0"
+    max={home}
+    value={Int(playback.next_flag else 0)}
+    on.input={if Step.of(value) is some(step) { slide_to(step) }}
+    on.pointerdown={begin(event)}
+    on.pointermove={follow(event)}
+    on.pointerup={go_ahead()}
+    on.pointercancel={@press = :ignored}
+    on.mount={watch_fingers(element)}
+  />
+}
