@@ -9,6 +9,7 @@ import ./rules/tides { Tide }
 
 pub const frame = 250ms
 pub const no_flag = "Where will she sink? Click the river to plant a flag, or slide one."
+pub const no_score = "Click a bend's name to peek at its depth."
 
 // The page starts paused for someone who has asked for less motion.
 pub fn open_paused() -> BrowserTab {

@@ -3,13 +3,11 @@ import test_tabs { BrowserTab, css, wait }
 import ./drawing/course
 import ./drawing/felt
 import ./helpers {
-  click_map, frame, hurry_to, is_paused_at_a_stroll, no_flag, open_paused, open_phone, play_for,
-  reload, shows, skip_tides, strokes, text_of,
+  click_map, frame, hurry_to, is_paused_at_a_stroll, no_flag, no_score, open_paused, open_phone,
+  play_for, reload, shows, skip_tides, strokes, text_of,
 }
 
 with test_tabs
-
-const no_score = "Click a bend's name to peek at its depth."
 
 test "a reload keeps the moment, the strokes, the flags and the score" {
   tab = open_paused()
