@@ -1,5 +1,6 @@
 // A button can go or move as it's pressed, and leave the slider or the river under a second press.
 import test_tabs { BrowserTab, css, wait }
+import ./drawing/course { map_width }
 import ./drawing/point { Point }
 import ./helpers {
   book_parties, frame, news, no_flag, no_score, open_touch_screen, reopen_at, strokes, text_of,
@@ -70,4 +71,66 @@ test "a double tap on Go there plants no flag, and one on Next tide skips two ti
   tap_twice(tab, "Next tide")
   expect strokes(tab) == 118 and news(tab) == "Triumphs: 0 of 1 party."
   expect text_of(tab, "#verdict") == no_score
+}
+
+// Scrolls the slider or the river to a spot on the screen.
+fn bring_under(tab: BrowserTab, spot: Point, is_river: Bool) {
+  map = tab.bounding_box(css(".map"))
+  zoom = map.width / map_width
+  water = List
+      .filled_by(201, step => course.at(F64(step)))
+      .min_by(place => (map.x + place.x * zoom - spot.x).abs().to_int_clamped())
+    else panic("the river has steps")
+  y = if is_river { map.y + water.y * zoom } else { middle_of(tab, "Flag").y }
+  tab.scroll_by(css("main"), 0.0, y - spot.y)
+}
+
+test "whatever comes under a button, pressing that spot plants nothing for half a second" {
+  set_time_limit(300s)
+  (is_finger, is_river) = (each(true, false), each(true, false))
+
+  // In a window this short, either can be scrolled to any spot.
+  tab = open_touch_screen(390, 280)
+  sequences: List<List<Text>> = [
+    ["Next tide"],
+    ["Go there"],
+    ["Turn the page"],
+    ["Plan a party", "Close"],
+    ["Start over", "No"],
+    ["Start over", "Yes"],
+  ]
+
+  for buttons in sequences {
+    (tide, beat) = if buttons[0] == "Turn the page" { (704, 35_999) } else { (0, 4_000) }
+    reopen_at(tab, tide, beat, rest: `"flags":[],"parties":[20]`)
+    if buttons.size == 2 { tab.click(buttons[0]) }
+    button = buttons[buttons.size - 1]
+    tab.hover(button)
+    spot = middle_of(tab, button)
+    if is_finger { tab.tap(button) } else { tab.click(button) }
+
+    // No finger comes down twice on the very same pixel.
+    again = spot.moved(-8.0, 6.0)
+    bring_under(tab, again, is_river)
+    wait(480ms)
+    press_at(tab, again, is_finger: is_finger)
+    expect (button, text_of(tab, "#flag"), tab.value("Flag")) == (button, no_flag, "0")
+
+    wait(40ms)
+    press_at(tab, again, is_finger: is_finger)
+    expect (button, text_of(tab, "#flag").starts_with("Your flag is at")) == (button, true)
+  }
+}
+
+test "straight after a button, a press somewhere else plants a flag, and so do the keys" {
+  set_time_limit(120s)
+  tab = open_touch_screen(768, 1024)
+  tab.tap("Next tide")
+  press_at(tab, middle_of(tab, "Flag"))
+  expect text_of(tab, "#flag") == "Your flag is at 10.0 km."
+
+  reopen_at(tab, 704, 35_999)
+  tap_twice(tab, "Turn the page")
+  tab.press_in("Flag", "right")
+  expect text_of(tab, "#flag") == "Your flag is at 0.1 km."
 }

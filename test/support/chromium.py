@@ -50,12 +50,15 @@ class Browser:
             self.server.shutdown()
             shutil.rmtree(self.profile, ignore_errors=True)
 
-    def call(self, method, session=None, **params):
+    def send(self, method, session=None, **params):
         self.sent += 1
         command = {"id": self.sent, "method": method, "params": params}
         if session:
             command["sessionId"] = session
         self.process.stdin.write(json.dumps(command).encode() + b"\0")
+
+    def call(self, method, session=None, **params):
+        self.send(method, session, **params)
         while (message := self.receive()).get("id") != self.sent:
             pass
         assert "error" not in message, (method, message["error"])
