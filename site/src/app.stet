@@ -10,6 +10,7 @@ import ./map { RiverMap }
 import ./margin { Margin }
 import ./notebook { Notebook }
 import ./playback
+import ./presses
 import ./rules/calendar { clock_text, date_text }
 import ./rules/diary { Diary }
 import ./rules/rides
@@ -65,7 +66,12 @@ claim never uses book.call_off_party except [Almanac]
 task learn_to_write { handwriting.install() }
 
 view Page() {
-  <main class="light" on.keydown={controls.hear(event)}>
+  <main
+    class="light"
+    on.keydown={controls.hear(event)}
+    on.pointerdown={presses.note_press(event)}
+    on.pointerup={presses.note_release(event)}
+  >
     <header>
       <h1>"A Year on the Bore"</h1>
       <p class="today">

@@ -12,6 +12,7 @@ import ./drawing/sheet
 import ./drawing/water
 import ./margin
 import ./playback
+import ./presses
 import ./rules/calendar
 import ./rules/picture
 import ./rules/river { Bend, Step }
@@ -99,7 +100,9 @@ pub view RiverMap() {
         class.aiming={@marked.hovered is not none}
         on.pointermove={@hovered = step_under(event)}
         on.pointerleave={@hovered = none}
-        on.click={if step_under(event) is some(step) { book.plant_flag(step) }}
+        on.click={
+          if not presses.is_second and step_under(event) is some(step) { book.plant_flag(step) }
+        }
         role="presentation"
         on.mount={await keep_layer(element, () => @pictured.river_time, water.draw)}
       ></canvas>

@@ -3,6 +3,7 @@
 import browser
 import ./book
 import ./playback
+import ./presses
 import ./rules/river { Step, distance_text, home }
 
 // A finger that has gone this many pixels sideways is past where a browser would begin to scroll.
@@ -42,16 +43,18 @@ pub view Slider() {
     }
   }
 
-  // A finger that lands on a page that's already scrolling has no pointerdown, or else a touchstart
-  // that can't be canceled. It's the slip that listens, as a near miss counts as on the slider.
+  // It's the slip that listens, since a browser counts a near miss as a touch on the slider.
   fn watch_fingers(slider: HTMLElement) {
     slip = slider.closest(".slip") else panic("the slider is on the slip")
-    slip.on_touchstart(
-      event => if @press is :planting or not event.cancelable { @press = :ignored },
-      passive: false,
-    )
+    slip.on_touchstart(event => land(event), passive: false)
     slip.on_touchend(event => let_go(event))
     slip.on_touchcancel(event => let_go(event))
+  }
+
+  fn land(event: TouchEvent) {
+    // On a page that's already scrolling, a finger has no pointerdown, or else can't be canceled.
+    is_scrolling = @press is :planting or not event.cancelable
+    if is_scrolling or presses.is_second { @press = :ignored }
   }
 
   fn let_go(event: TouchEvent) {
@@ -70,6 +73,8 @@ pub view Slider() {
     on.pointermove={follow(event)}
     on.pointerup={go_ahead()}
     on.pointercancel={@press = :ignored}
+    // This stops a second tap too, if the page was still busy when the finger landed.
+    on.mousedown={if presses.is_second { event.prevent_default() }}
     on.mount={watch_fingers(element)}
   />
 }
