@@ -7,7 +7,8 @@ from support.chromium import Browser, Tab, wait_until
 
 # With these, canvases are drawn in the graphics process, even on a machine that has no GPU.
 FLAGS = ["--use-gl=angle", "--use-angle=swiftshader", "--enable-unsafe-swiftshader",
-         "--enable-gpu-rasterization", "--ignore-gpu-blocklist"]
+         "--enable-gpu-rasterization", "--ignore-gpu-blocklist",
+         "--disable-gpu-process-crash-limit", "--disable-domain-blocking-for-3d-apis"]
 
 
 def pictures(tab):
@@ -44,3 +45,13 @@ with Browser(*FLAGS) as browser:
     expect_pictures(tab, before)
     assert tab.text("#date, #clock") == "5 June | 15:00, year 1"
     assert tab.run("localStorage.diary") == kept
+
+    # It's the same a second time, in the middle of play. A reload shows how it should all look.
+    tab.click("The Teapot")
+    tab.click("Dawdle")
+    restart_graphics(tab)
+    tab.click("Pause")
+    after = pictures(tab)
+    tab.visit()
+    del after["action"]  # The cows and the weather go by how long the page has been playing.
+    expect_pictures(tab, after)
