@@ -99,6 +99,14 @@ class Tab:
         self.call("Emulation.setDeviceMetricsOverride",
                   width=width, height=height, deviceScaleFactor=1, mobile=False)
 
+    def set_font(self, pixels):
+        """As the browser's settings would."""
+        self.call("Page.setFontSizes", fontSizes={"standard": pixels})
+
+    def layout_faults(self):
+        with open(os.path.join(os.path.dirname(__file__), "layout.js")) as script:
+            return self.run(script.read())
+
     def ask_for_less_motion(self):
         self.call("Emulation.setEmulatedMedia",
                   features=[{"name": "prefers-reduced-motion", "value": "reduce"}])
