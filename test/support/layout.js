@@ -2,9 +2,9 @@
 // that's looked at, since it's meant to cover the rest.
 (() => {
   const faults = []
-  const front = document.querySelector('dialog[open]') ?? document.querySelector('.peek')
+  const front = document.querySelector('dialog[open]') ?? document.querySelector('#peeked')?.parentElement
   const all = selector => [...(front ?? document).querySelectorAll(selector)]
-  const name = element => (element.ariaLabel ?? element.innerText).slice(0, 30)
+  const name = element => (element.ariaLabel ?? element.innerText).split('\n')[0]
   const root = document.documentElement
   if (root.scrollWidth > root.clientWidth) faults.push('the page scrolls sideways')
   if (front && front.scrollWidth > front.clientWidth) faults.push('what is open scrolls sideways')
@@ -23,7 +23,7 @@
     const owner = text.parentElement, words = text.data.trim().slice(0, 30)
     if (!words || owner.closest('.map, .sr-only, [role=tooltip]') && !front) continue
 
-    const holder = owner.closest('button, .slip, .notebook, dialog, .peek, main')
+    const holder = owner.closest('button, .slip, .notebook, dialog, .peek > *, main')
     const bounds = holder.getBoundingClientRect(), range = new Range()
     range.selectNodeContents(text)
     for (const {left, right, top, bottom, height} of range.getClientRects()) {
@@ -32,7 +32,7 @@
         faults.push(`"${words}" runs off the side`)
       }
       if (line.top >= bounds.top && line.bottom <= bounds.bottom) lines.push(line)
-      else if (!holder.matches('.notebook, dialog')) faults.push(`"${words}" runs off the end`)
+      else if (getComputedStyle(holder).overflowY != 'auto') faults.push(`"${words}" runs off the end`)
     }
   }
 
