@@ -145,12 +145,46 @@ dialog.almanac { --drop: max(4px, 50dvh - 340px); margin-top: var(--drop); width
 /* It hangs in a corner of the sky, above the tallest steeple. */
 .whisper { grid-area: map; place-self: start; z-index: 1; margin: 7px 7px 0; padding: 2px 10px; line-height: 1.25; border: 2px solid var(--ink); border-radius: var(--wonky); background: var(--highlighter); font-weight: 700; rotate: -1deg }
 
-@media (width < 1080px) {
+/* This holds just when the browser's font is larger than the usual 16 pixels. */
+@media (width < calc(100vw + 1em - 16.5px)) {
+  /* The notes go on down beside the margin, and take whatever height they need. */
+  main { grid-template: "header header" auto "map notes" auto "margin notes" 1fr / minmax(0, 1fr) 18.125rem; max-width: max(68.75rem, (100dvh - 19rem) * 1200 / 620 + 22rem) }
+  .notes { contain: none }
+  .margin { align-self: start; grid-template: auto auto 180px / minmax(0, 1fr) }
+  .notebook { contain: size; min-height: 14rem }
+
+  /* Whatever doesn't fit on its line goes on to the next. */
+  .controls, .paces, .keeping, .notebook h3 { display: flex; flex-wrap: wrap }
+  .today { flex-basis: min(16rem, 100%) }
+  .notes h2 { white-space: normal }
+  .keeping { justify-content: space-between; gap: 4px }
+  #trouble { flex-basis: 100% }
+  .almanac .booked { grid-template-columns: repeat(auto-fit, minmax(6.5rem, 1fr)) }
+
+  /* Her opening remark is tall enough that its slant would cut off a corner. */
+  .notebook > .remark { margin-inline: 4px }
+  .peek { --popover-width: min(16.75rem, 100vw - 32px) }
+  .peek canvas { margin-inline: auto }
+
+  /* A week has to stay on one row, so on a phone the almanac's figures can only be so large. */
+  dialog.almanac { width: min(35rem, 100vw - 8px) }
+  .dates { font-size: min(0.9rem, 3.75vw) }
+  .months h2 { font-size: min(1.6rem, 6vw) }
+
+  /* The clock goes under every date, and not just the long ones, so that the buttons stay put. */
+  @media (width < 18em) {
+    .today { flex-direction: column; gap: 0 }
+    .paces { display: contents }
+  }
+}
+
+/* The map needs 790 pixels with its gaps, and the notes need their column. */
+@media (width < max(1080px, 790px + 18.125em)) {
   main { grid-template: "header" "map" "keeping" "margin" / minmax(0, 1fr); padding: 10px 10px 20px }
   .notes { display: contents }
   /* Just under the map it's on the first screen, and the notes can't push it about. */
   .keeping { grid-area: keeping }
-  .notebook { mask: none }
+  .notebook { contain: none; min-height: 0; mask: none }
   .margin { grid-template: auto auto 170px / minmax(0, 1fr); gap: 8px }
 }
 
