@@ -76,11 +76,16 @@ task run_calendar {
   }
 }
 
-// A hidden copy waits until it's shown, since another may be changing the diary at every frame.
+// Another copy may be changing the diary at every frame, and catching up takes longer than one. So
+// a hidden copy waits until it's shown, and one in view rests after each time.
 task watch_the_shelf {
   loop {
-    await Window.wait_for(["storage", "visibilitychange", "pageshow"])
     if Window.is_visible() { shelf.look() }
+    if shelf.is_out_of_date {
+      await sleep(100ms)
+    } else {
+      await Window.wait_for(["storage", "visibilitychange", "pageshow"])
+    }
   }
 }
 
