@@ -14,7 +14,7 @@ fn first_page() -> Diary {
 pub var page = first_page()
 
 pub fn play(beats: Size) {
-  claim diary.only_plays_on(old @page, @page)
+  claim diary.only_plays_on(old @page, @page) and diary.beats_between(old @page, @page) <= beats
   claim shelf.is_out_of_date or shelf.is_refused or shelf.latest == @page.to_text()
 
   @page.play(beats)
