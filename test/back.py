@@ -3,7 +3,7 @@
 import sys
 
 sys.dont_write_bytecode = True
-from support.chromium import Browser, Tab, wait_until
+from support.chromium import Browser, Tab
 
 FIGURES = "#date, #clock, #verdict, #parties p, .paces [aria-pressed=true]"
 SEPTEMBER = ("Stroll | She rode 14.7 km, 4.7 km past your flag. Within 0.5 km: 0 of 1 flag. | "
@@ -34,10 +34,9 @@ for is_playing in [True, False]:
         tab.click("Go there")
         expect_september(tab)
 
-        tab.run("history.back()")
-        wait_until(lambda: tab.run("location.hostname") == "localhost", "it has gone back once")
-        tab.run("history.back()")
-        wait_until(lambda: tab.run("window.is_old_copy"), "the old copy is back")
+        tab.go_back()
+        tab.go_back()
+        assert tab.run("window.is_old_copy"), "the browser reloaded the page, so this tests nothing"
         tab.settle()
         expect_september(tab)
         assert "carried on elsewhere" in tab.text("#trouble")

@@ -15,6 +15,10 @@ import time
 PATIENCE = 30
 
 
+class Refused(Exception):
+    pass
+
+
 class Files(http.server.SimpleHTTPRequestHandler):
     def log_message(self, *_):
         pass
@@ -61,7 +65,8 @@ class Browser:
         self.send(method, session, **params)
         while (message := self.receive()).get("id") != self.sent:
             pass
-        assert "error" not in message, (method, message["error"])
+        if "error" in message:
+            raise Refused(method, message["error"])
         return message["result"]
 
     def receive(self):
@@ -117,6 +122,20 @@ class Tab:
             wait_until(lambda: self.text("#date"), "the page opens")
             self.run("document.fonts.ready.then(() => {})")
             self.settle()
+
+    def go_back(self):
+        history = self.call("Page.getNavigationHistory")
+        entry = history["entries"][history["currentIndex"] - 1]
+        self.call("Page.navigateToHistoryEntry", entryId=entry["id"])
+        wait_until(lambda: self.has_arrived(entry), "it has gone back")
+
+    def has_arrived(self, entry):
+        try:
+            history = self.call("Page.getNavigationHistory")
+            return (history["entries"][history["currentIndex"]]["id"] == entry["id"]
+                    and self.run("location.href") == entry["url"])
+        except Refused:  # There's no page to ask while one gives way to another.
+            return False
 
     def open_diary(self, **bookmark):
         self.run(f"localStorage.setItem('diary', {json.dumps(json.dumps(bookmark))})")
