@@ -1,8 +1,7 @@
 import test_tabs { BrowserTab, css, open_blank_tab, wait }
-import ./helpers {
-  book_parties, open_paused, parties_booked, press_date, reload, reopen_at, skip_tides, strokes,
-  text_of, turn_to,
-}
+import ./helpers/in_almanac { book_parties, parties_booked, press_date, turn_to }
+import ./helpers/tabs { open_paused, reload, reopen_at, skip_tides }
+import ./helpers/texts { strokes, text_of }
 
 with test_tabs
 

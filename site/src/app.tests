@@ -1,5 +1,6 @@
 import test_tabs { open_tab, wait }
-import ./helpers { open_paused, play_for, text_of }
+import ./helpers/tabs { open_paused, play_for }
+import ./helpers/texts { text_of }
 
 with test_tabs
 

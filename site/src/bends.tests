@@ -1,10 +1,9 @@
 import test_tabs { css }
 import ./drawing/felt
 import ./drawing/point { Point }
-import ./helpers {
-  Line, centimetres_up_to, hex, hurry_to, hurry_to_july, open_paused, play_for, read_canvas,
-  skip_tides, text_of,
-}
+import ./helpers/ink { Line, centimetres_up_to, hex, read_canvas }
+import ./helpers/tabs { hurry_to, hurry_to_july, open_paused, play_for, skip_tides }
+import ./helpers/texts { text_of }
 
 with test_tabs
 

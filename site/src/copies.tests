@@ -3,10 +3,10 @@ import json { Json }
 import random
 import test_tabs { BrowserTab, css, open_blank_tab, wait }
 import ./drawing/course
-import ./helpers {
-  book_parties, click_map, reopen_at, turn_to, frame, is_paused_at_a_stroll, news, open_paused,
-  reload, strokes, text_of,
-}
+import ./helpers/in_almanac { book_parties, turn_to }
+import ./helpers/on_map { click_map }
+import ./helpers/tabs { frame, open_paused, reload, reopen_at }
+import ./helpers/texts { is_paused_at_a_stroll, news, strokes, text_of }
 import ./rules/calendar { clock_text, date_text }
 import ./rules/tides
 

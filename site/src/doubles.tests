@@ -2,9 +2,9 @@
 import test_tabs { BrowserTab, css, wait }
 import ./drawing/course { map_width }
 import ./drawing/point { Point }
-import ./helpers {
-  book_parties, frame, news, no_flag, no_score, open_touch_screen, reopen_at, strokes, text_of,
-}
+import ./helpers/in_almanac { book_parties }
+import ./helpers/tabs { frame, open_touch_screen, reopen_at }
+import ./helpers/texts { news, no_flag, no_score, strokes, text_of }
 
 with test_tabs
 

@@ -4,10 +4,10 @@ import ./drawing/course
 import ./drawing/felt
 import ./drawing/point { Point }
 import ./drawing/water
-import ./helpers {
-  Line, Pose, has_words, hurry_to, is_in_view, lawn, line_from, map_color, open_paused, play_for,
-  poses_at, read_canvas, shows, skip_tides, text_of,
-}
+import ./helpers/ink { Line, has_words, line_from, read_canvas }
+import ./helpers/on_map { Pose, is_in_view, lawn, map_color, poses_at, shows }
+import ./helpers/tabs { hurry_to, open_paused, play_for, skip_tides }
+import ./helpers/texts { text_of }
 import ./rules/river
 import ./rules/tides
 

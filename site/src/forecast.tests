@@ -1,9 +1,10 @@
 import test_tabs { BrowserTab }
 import ./drawing/course
 import ./drawing/point { Point }
-import ./helpers {
-  Line, click_map, has_flagpole, no_flag, open_paused, play_for, read_canvas, text_of,
-}
+import ./helpers/ink { Line, read_canvas }
+import ./helpers/on_map { click_map, has_flagpole }
+import ./helpers/tabs { open_paused, play_for }
+import ./helpers/texts { no_flag, text_of }
 
 with test_tabs
 

@@ -2,7 +2,9 @@
 import test_tabs { css, open_blank_tab, wait }
 import ./drawing/course { map_width }
 import ./drawing/point { Point }
-import ./helpers { click_map, frame, hurry_to, open_paused, reopen_at, text_of }
+import ./helpers/on_map { click_map }
+import ./helpers/tabs { frame, hurry_to, open_paused, reopen_at }
+import ./helpers/texts { text_of }
 
 with test_tabs
 

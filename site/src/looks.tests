@@ -3,10 +3,12 @@ import test_tabs { BrowserTab, css, wait }
 import ./drawing/course
 import ./drawing/felt
 import ./drawing/point { Point }
-import ./helpers {
-  Line, expect_clear_homecoming, frame, hex, is_unflagged, lawn, hurry_to, map_color, open_paused,
-  play_for, point_at_map, read_canvas, reopen_at, shows, text_of,
+import ./helpers/ink { Line, hex, read_canvas }
+import ./helpers/on_map {
+  expect_clear_homecoming, is_unflagged, lawn, map_color, point_at_map, shows,
 }
+import ./helpers/tabs { frame, hurry_to, open_paused, play_for, reopen_at }
+import ./helpers/texts { text_of }
 
 with test_tabs
 

@@ -1,11 +1,11 @@
-import test_tabs { css, wait }
+import test_tabs { wait }
 import ./drawing/felt
 import ./drawing/lane
 import ./drawing/wave
-import ./helpers {
-  Line, centimetres_up_to, has_flagpole, hurry_to, hurry_to_july, is_sunk_at, map_color,
-  open_paused, play_for, read_canvas, shows, text_of,
-}
+import ./helpers/ink { Line, centimetres_up_to, read_canvas }
+import ./helpers/on_map { has_flagpole, is_sunk_at, map_color, shows }
+import ./helpers/tabs { hurry_to, hurry_to_july, open_paused, play_for }
+import ./helpers/texts { text_of }
 import ./rules/rides
 import ./rules/tides
 

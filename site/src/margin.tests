@@ -1,10 +1,10 @@
 import test_tabs { BoundingBox, BrowserTab, TestColor, css, wait }
 import ./drawing/felt
 import ./drawing/point { Point }
-import ./helpers {
-  Line, balloon_at, frame, has_words, hex, hurry_to, line_from, open_paused, play_for, read_canvas,
-  reopen_at, skip_tides, text_of,
-}
+import ./helpers/in_margin { balloon_at }
+import ./helpers/ink { Line, has_words, hex, line_from, read_canvas }
+import ./helpers/tabs { frame, hurry_to, open_paused, play_for, reopen_at, skip_tides }
+import ./helpers/texts { text_of }
 import ./rules/calendar { date_text }
 import ./rules/rides { Ride }
 

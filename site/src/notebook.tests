@@ -2,7 +2,9 @@ import random
 import test_tabs { css, wait }
 import ./drawing/course
 import ./drawing/felt
-import ./helpers { frame, hurry_to, open_paused, open_phone, play_for, shows, skip_tides, text_of }
+import ./helpers/on_map { shows }
+import ./helpers/tabs { frame, hurry_to, open_paused, open_phone, play_for, skip_tides }
+import ./helpers/texts { text_of }
 import ./rules/rides
 
 with test_tabs

@@ -1,11 +1,11 @@
 // The day of a party, and what's left of it afterward.
 import test_tabs { BrowserTab, becomes_true, css, wait }
 import ./drawing/point { Point }
-import ./helpers {
-  balloon_at, book_parties, click_map, expect_clear_homecoming, frame, guests, is_unflagged, lawn,
-  newest_entry, news, open_paused, parties_booked, play_for, press_date, reload, reopen_at,
-  skip_tides, strokes, text_of,
-}
+import ./helpers/in_almanac { book_parties, parties_booked, press_date }
+import ./helpers/in_margin { balloon_at }
+import ./helpers/on_map { click_map, expect_clear_homecoming, guests, is_unflagged, lawn }
+import ./helpers/tabs { frame, open_paused, play_for, reload, reopen_at, skip_tides }
+import ./helpers/texts { newest_entry, news, strokes, text_of }
 
 with test_tabs
 

@@ -1,11 +1,12 @@
 // On a narrow screen only part of the map shows, and it has to be the part where things happen.
 import random
-import test_tabs { BrowserTab, css, wait }
+import test_tabs { css, wait }
 import ./drawing/action
 import ./drawing/course { map_width }
 import ./drawing/lane
 import ./drawing/point { Point }
-import ./helpers { click_map, frame, is_in_view, open_paused, open_phone, play_for }
+import ./helpers/on_map { click_map, is_in_view }
+import ./helpers/tabs { frame, open_paused, open_phone, play_for }
 import ./playback { Pace }
 import ./rules/diary { Diary }
 import ./rules/outing

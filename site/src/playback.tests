@@ -1,6 +1,7 @@
 import random
 import test_tabs { css, wait }
-import ./helpers { frame, open_paused, reload, text_of }
+import ./helpers/tabs { frame, open_paused, reload }
+import ./helpers/texts { text_of }
 import ./rules/calendar { clock_text, date_text }
 import ./rules/rides
 import ./rules/tides

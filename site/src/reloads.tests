@@ -2,10 +2,9 @@
 import test_tabs { BrowserTab, css, wait }
 import ./drawing/course
 import ./drawing/felt
-import ./helpers {
-  click_map, frame, hurry_to, is_paused_at_a_stroll, no_flag, no_score, open_paused, open_phone,
-  play_for, reload, shows, skip_tides, strokes, text_of,
-}
+import ./helpers/on_map { click_map, shows }
+import ./helpers/tabs { frame, hurry_to, open_paused, open_phone, play_for, reload, skip_tides }
+import ./helpers/texts { is_paused_at_a_stroll, no_flag, no_score, strokes, text_of }
 
 with test_tabs
 

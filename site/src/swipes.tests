@@ -1,6 +1,7 @@
 // A finger on the slider may be planting a flag, or only scrolling the page.
 import test_tabs { BrowserTab, css, wait }
-import ./helpers { frame, no_flag, open_touch_screen, reload, text_of }
+import ./helpers/tabs { frame, open_touch_screen, reload }
+import ./helpers/texts { no_flag, text_of }
 
 with test_tabs
 

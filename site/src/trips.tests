@@ -2,10 +2,11 @@
 import test_tabs { BrowserTab, becomes_true, css, open_blank_tab, wait }
 import ./drawing/felt
 import ./drawing/lane
-import ./helpers {
-  book_parties, frame, guests, hex, is_in_view, newest_entry, news, open_paused, open_phone,
-  parties_booked, play_for, press_date, reload, reopen_at, shows, skip_tides, strokes, text_of,
-}
+import ./helpers/in_almanac { book_parties, parties_booked, press_date }
+import ./helpers/ink { hex }
+import ./helpers/on_map { guests, is_in_view, shows }
+import ./helpers/tabs { frame, open_paused, open_phone, play_for, reload, reopen_at, skip_tides }
+import ./helpers/texts { newest_entry, news, strokes, text_of }
 
 with test_tabs
 

@@ -1,0 +1,14 @@
+// Looking at the margin. Its figures are written out here, and not taken from drawing/fringe.stet,
+// so that a slip there shows.
+import test_tabs { BrowserTab, css }
+import ../drawing/felt
+import ./ink { hex }
+
+// The balloon that floats this far along the margin.
+pub fn balloon_at(tab: BrowserTab, x: F64) -> Text {
+  (neck, middle) = (tab.color_at(css("#fringe"), x, 15.0), tab.color_at(css("#fringe"), x, 8.0))
+  if hex(neck) == felt.red and hex(middle) == felt.red { return "whole" }
+  if hex(neck) == felt.red and middle.a < 128 { return "burst" }
+  expect neck.a == 0 and middle.a < 128
+  "none"
+}
