@@ -1,6 +1,6 @@
-import test_tabs { BrowserTab, css, open_blank_tab, wait }
+import test_tabs { BrowserTab, css, wait }
 import ./helpers/in_almanac { book_parties, parties_booked, press_date, turn_to }
-import ./helpers/tabs { open_paused, reload, reopen_at, skip_tides }
+import ./helpers/tabs { open_paused, open_touch_screen, reload, reopen_at, skip_tides }
 import ./helpers/texts { strokes, text_of }
 
 with test_tabs
@@ -150,11 +150,7 @@ test "the keyboard can book a party and call it off" {
 
 test "a finger can book on the smallest phone, where every square holds its words" {
   set_time_limit(120s)
-  tab = open_blank_tab()
-  tab.add_touch_screen()
-  tab.resize(320, 568)
-  tab.set_frame_rate(4)
-  tab.visit("/")
+  tab = open_touch_screen(320, 568)
   reopen_at(tab, 470, 4_000)
   tab.tap("Plan a party")
   for date in ["16 September", "30 September", "23 September"] { tab.tap(css(turn_to(tab, date))) }
@@ -189,7 +185,7 @@ test "a party's Call off gives way to its outcome as it's settled, and its date 
 
   // The last ride of 9 January ends on beat 14,040 of its outing.
   for (beat, listed) in [(14_039, "Call off"), (14_040, "Washout")] {
-    reopen_at(tab, 16, beat, rest: `"flags":[],"parties":[8]`)
+    reopen_at(tab, 16, beat, parties: ["9 January"])
     tab.click("Plan a party")
     expect text_of(tab, ".booked li > *") == "9 January | {listed}"
     expect press_date(tab, "9 January")
@@ -202,7 +198,7 @@ test "a washout, a triumph and a party to come can all be read on the smallest p
   set_time_limit(120s)
   tab = open_paused()
   tab.resize(320, 568)
-  reopen_at(tab, 520, 4_000, rest: `"flags":[],"parties":[269,60,75]`)
+  reopen_at(tab, 520, 4_000, parties: ["27 September", "2 March", "17 March"])
   tab.click("Plan a party")
   expect text_of(tab, ".booked li > *")
     == "2 March | Washout | 17 March | Triumph | 27 September | Call off"

@@ -1,11 +1,11 @@
 // Several copies of the page, which all keep their diary in the same browser.
 import json { Json }
 import random
-import test_tabs { BrowserTab, css, open_blank_tab, wait }
+import test_tabs { BrowserTab, css, wait }
 import ./drawing/course
 import ./helpers/in_almanac { book_parties, turn_to }
 import ./helpers/on_map { click_map }
-import ./helpers/tabs { frame, open_paused, reload, reopen_at }
+import ./helpers/tabs { frame, open_paused, open_playing, reload, reopen_at }
 import ./helpers/texts { is_paused_at_a_stroll, news, strokes, text_of }
 import ./rules/calendar { clock_text, date_text }
 import ./rules/tides
@@ -13,14 +13,6 @@ import ./rules/tides
 with test_tabs
 
 const carried_on = "The diary was carried on elsewhere."
-
-fn open_playing() -> BrowserTab {
-  tab = open_blank_tab()
-  tab.set_frame_rate(4)
-  tab.visit("/")
-  wait(1s)
-  tab
-}
 
 fn go_to_september(tab: BrowserTab) {
   tab.type("Flag", "100")
@@ -39,6 +31,7 @@ fn expect_september(tab: BrowserTab) {
 test "a forgotten tab catches up as it comes to the front, and carries on from there" {
   set_time_limit(120s)
   first = if each(true, false) { open_playing() } else { open_paused() }
+  wait(1s)
   first.hide()
   second = open_paused()
   go_to_september(second)
@@ -109,7 +102,7 @@ test "whatever is pressed on a page that hasn't heard of a change is dropped, an
   )
   tab = open_paused()
   (tide, beat) = if press == "Turn the page" { (704, 35_999) } else { (0, 4_000) }
-  reopen_at(tab, tide, beat, rest: `"flags":[],"parties":[20]`)
+  reopen_at(tab, tide, beat, parties: ["21 January"])
   if press is "date" | "Call off" { tab.click("Plan a party") }
 
   tab.store(:local, "diary", september, is_heard: false)

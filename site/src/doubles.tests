@@ -102,7 +102,7 @@ test "whatever comes under a button, pressing that spot plants nothing for half 
 
   for buttons in sequences {
     (tide, beat) = if buttons[0] == "Turn the page" { (704, 35_999) } else { (0, 4_000) }
-    reopen_at(tab, tide, beat, rest: `"flags":[],"parties":[20]`)
+    reopen_at(tab, tide, beat, parties: ["21 January"])
     if buttons.size == 2 { tab.click(buttons[0]) }
     button = buttons[buttons.size - 1]
     tab.hover(button)

@@ -1,9 +1,9 @@
 // Her garden takes a flag for home, and the river beside it keeps its own distances.
-import test_tabs { css, open_blank_tab, wait }
+import test_tabs { css, wait }
 import ./drawing/course { map_width }
 import ./drawing/point { Point }
 import ./helpers/on_map { click_map }
-import ./helpers/tabs { frame, hurry_to, open_paused, reopen_at }
+import ./helpers/tabs { frame, hurry_to, open_paused, open_phone, reopen_at }
 import ./helpers/texts { text_of }
 
 with test_tabs
@@ -54,11 +54,7 @@ test "all the ink of the garden counts as home, and no bend's name lies over any
 }
 
 test "a finger on the first letter of the words plants the flag, and doesn't peek at the bend" {
-  tab = open_blank_tab()
-  tab.add_touch_screen()
-  tab.set_reduced_motion(true)
-  tab.resize(390, 800)
-  tab.visit("/")
+  tab = open_phone()
   tab.scroll_by(css(".map-window"), 400.0, 0.0)
   zoom = tab.bounding_box(css(".map")).width / map_width
   tab.finger_down(css(".map"), 1052.0 * zoom, 434.0 * zoom)
@@ -69,7 +65,7 @@ test "a finger on the first letter of the words plants the flag, and doesn't pee
 test "all the ink of a party counts as home, whether the guests wait or droop" {
   set_time_limit(300s)
   tab = open_paused()
-  reopen_at(tab, 16, each(4_000, 15_000), rest: `"flags":[],"parties":[8]`)
+  reopen_at(tab, 16, each(4_000, 15_000), parties: ["9 January"])
   zoom = tab.bounding_box(css(".map")).width / map_width
   var missed = List<(Int, Int)>()
   for x in 1020..1200 by 3 {

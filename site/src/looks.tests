@@ -79,7 +79,7 @@ test "the banner for slowing down stays in the sky, whatever the size of the win
 test "her head, the bubble and a flag at home are clear of one another, from the river to the lawn" {
   set_time_limit(300s)
   tab = open_paused()
-  reopen_at(tab, 118, 25_000, rest: `"flags":[[118,200]]`)
+  reopen_at(tab, 118, 25_000, flags: [(118, 200)])
   expect_clear_homecoming(tab, course.at(200.0), 0.0)
 
   // A second later she's at the top of a leap.
@@ -97,7 +97,7 @@ test "a flag that would cover another flies just above it, with its pole behind 
   set_time_limit(120s)
   tab = open_paused()
   for (ridden, waiting) in [(151, 151), (138, 142), (142, 138)] {
-    reopen_at(tab, 0, 9_000, rest: "\"flags\":[[0,{ridden}],[1,{waiting}]]")
+    reopen_at(tab, 0, 9_000, flags: [(0, ridden), (1, waiting)])
     lower = course.at(F64(ridden)).moved(36.0, -47.0)
     upper = Point(course.at(F64(waiting)).x + 36.0, lower.y - 31.0)
     expect label_at(tab, lower) == "this ride" and label_at(tab, upper) == "next bore"
@@ -107,7 +107,7 @@ test "a flag that would cover another flies just above it, with its pole behind 
 test "the flag under the pointer covers neither label" {
   set_time_limit(120s)
   tab = open_paused()
-  reopen_at(tab, 0, 9_000, rest: `"flags":[[0,137],[1,137]]`)
+  reopen_at(tab, 0, 9_000, flags: [(0, 137), (1, 137)])
   point_at_map(tab, course.at(138.0))
   edge = course.at(137.0).moved(30.0, -37.5)
   colors = [0.0, -31.0, -62.0].map(up => map_color(tab, "#markers", edge.moved(0.0, up)))
@@ -117,7 +117,7 @@ test "the flag under the pointer covers neither label" {
 test "two flags at home both bend aside, and leave her and the bubble clear" {
   set_time_limit(300s)
   tab = open_paused()
-  reopen_at(tab, 118, 25_000, rest: `"flags":[[118,200],[119,200]]`)
+  reopen_at(tab, 118, 25_000, flags: [(118, 200), (119, 200)])
   play_for(tab, "Stroll", 1s)
   expect_clear_homecoming(tab, lawn, 11.0)
   expect label_at(tab, course.at(200.0).moved(-76.0, -78.0)) == "next bore"
@@ -147,7 +147,7 @@ test "her outcry and two flags just past where she sinks can each be read whole"
 test "nothing covers the outcry, even a flag's foot or the flag under the pointer" {
   set_time_limit(300s)
   tab = open_paused()
-  reopen_at(tab, 0, 22_000, rest: `"flags":[[0,158],[1,160]]`)
+  reopen_at(tab, 0, 22_000, flags: [(0, 158), (1, 160)])
   point_at_map(tab, course.at(154.0))
   expect shows(tab, "#action", felt.white, course.at(147.0).moved(-14.0, -107.0))
   expect is_unflagged(tab, course.at(147.0).moved(-14.0, -92.0), 72, 12)

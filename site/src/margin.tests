@@ -167,7 +167,7 @@ test "each month's mark lies between its first ride and the one before, with its
 test "balloons hide no stroke and no moon, and stay apart even a week from each other on a phone" {
   set_time_limit(300s)
   tab = open_paused()
-  reopen_at(tab, 704, 35_999, rest: `"flags":[],"parties":[68,75,82]`)
+  reopen_at(tab, 704, 35_999, parties: ["10 March", "17 March", "24 March"])
   tab.resize(1920, 1200, pixel_ratio: 2.0)
   wait(frame)
   expect_strokes(tab, List.filled_by(705, tide => rides.ride_on(tide)), 705)

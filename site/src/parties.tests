@@ -174,7 +174,7 @@ test "at a canter the guests go with the ride that's drawn" {
   set_time_limit(120s)
   tab = open_paused()
   for (tide, mood) in [(14, "none"), (15, "waiting"), (16, "drooping")] {
-    reopen_at(tab, tide, 25_000, rest: `"flags":[],"parties":[8]`)
+    reopen_at(tab, tide, 25_000, parties: ["9 January"])
     tab.click("Canter")
     wait(frame)
 

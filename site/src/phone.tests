@@ -15,8 +15,9 @@ with test_tabs
 
 const blurred_moon = Point(600.0, 54.0)
 
-test "on a phone the page fits, and the map follows her unless a bend is being peeked at" {
-  tab = open_phone()
+test "on a narrow screen the page fits, and the map follows her unless a bend is being peeked at" {
+  set_time_limit(120s)
+  tab = if each(true, false) { open_phone() } else { open_paused(width: 390) }
   expect not tab.overflows_horizontally(css("html"))
   play_for(tab, "Trot", 1s)
   map = tab.bounding_box(css(".map"))

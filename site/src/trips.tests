@@ -1,11 +1,13 @@
 // Go there, which takes the calendar to the next party.
-import test_tabs { BrowserTab, becomes_true, css, open_blank_tab, wait }
+import test_tabs { BrowserTab, becomes_true, css, wait }
 import ./drawing/felt
 import ./drawing/lane
 import ./helpers/in_almanac { book_parties, parties_booked, press_date }
 import ./helpers/ink { hex }
 import ./helpers/on_map { guests, is_in_view, shows }
-import ./helpers/tabs { frame, open_paused, open_phone, play_for, reload, reopen_at, skip_tides }
+import ./helpers/tabs {
+  frame, open_paused, open_phone, open_touch_screen, play_for, reload, reopen_at, skip_tides,
+}
 import ./helpers/texts { newest_entry, news, strokes, text_of }
 
 with test_tabs
@@ -150,7 +152,7 @@ test "once she has arrived for a party it only pauses, and never goes back" {
 
   // She waits for the first of 9 January's bores, rides it, and waits for the second.
   for (tide, beat) in [(15, 4_000), (15, 8_500), (16, 4_000)] {
-    reopen_at(tab, tide, beat, rest: `"flags":[],"parties":[8,75]`)
+    reopen_at(tab, tide, beat, parties: ["9 January", "17 March"])
     tab.click("Trot")
     wait(frame)
     expect tab.is_visible(css(".whisper")) == (beat == 8_500)
@@ -163,12 +165,7 @@ test "once she has arrived for a party it only pauses, and never goes back" {
 
 test "a finger can go to New Year's Eve on the smallest phone, and to a party in the next year" {
   set_time_limit(120s)
-  tab = open_blank_tab()
-  tab.add_touch_screen()
-  tab.set_reduced_motion(true)
-  tab.resize(320, 568)
-  tab.set_frame_rate(4)
-  tab.visit("/")
+  tab = open_touch_screen(320, 568)
   book_parties(tab, ["31 December"])
   tab.tap("Go there")
   wait(frame)

@@ -1,11 +1,15 @@
 // Working the almanac.
 import test_tabs { BrowserTab, css }
-import ../rules/calendar { Month, date_name, month_of }
+import ../rules/calendar { Date, Month, date_name, month_of }
 import ./texts { text_of }
+
+pub fn date_named(name: Str) -> Date {
+  List.filled_by(365, date => date_name(date)).find(name) else panic("there's no {name}")
+}
 
 // The square of a date such as "17 March" in the open almanac, which is turned to that month.
 pub fn turn_to(tab: BrowserTab, name: Str) -> Text {
-  date = List.filled_by(365, date => date_name(date)).find(name) else panic("there's no {name}")
+  date = date_named(name)
   heading = text_of(tab, ".months h2")
   shown =
     Month.all.find_where(month => heading.starts_with(month.title)) else panic("it isn't open")

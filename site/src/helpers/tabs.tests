@@ -2,38 +2,37 @@
 import test_tabs { BrowserTab, open_blank_tab, wait }
 import ../rules/calendar { clock_text, date_text }
 import ../rules/tides { Tide }
+import ./in_almanac { date_named }
 import ./texts { text_of }
 
 pub const frame = 250ms
 
-// The page starts paused for someone who has asked for less motion.
-pub fn open_paused() -> BrowserTab {
+// A first visit, which starts paused for someone who has asked for less motion.
+fn open(
+  width: Int,
+  height: Int,
+  has_touch_screen: Bool = false,
+  is_paused: Bool = true,
+) -> BrowserTab {
   tab = open_blank_tab()
-  tab.set_reduced_motion(true)
-  tab.resize(1280, 800)
-  tab.set_frame_rate(4)
-  tab.visit("/")
-  wait(frame)
-  tab
-}
-
-pub fn open_phone() -> BrowserTab {
-  tab = open_paused()
-  tab.resize(390, 800)
-  wait(frame)
-  tab
-}
-
-pub fn open_touch_screen(width: Int, height: Int) -> BrowserTab {
-  tab = open_blank_tab()
-  tab.add_touch_screen()
-  tab.set_reduced_motion(true)
+  if has_touch_screen { tab.add_touch_screen() }
+  tab.set_reduced_motion(is_paused)
   tab.resize(width, height)
   tab.set_frame_rate(4)
   tab.visit("/")
   wait(frame)
   tab
 }
+
+pub fn open_playing() -> BrowserTab { open(1280, 800, is_paused: false) }
+
+pub fn open_paused(width: Int = 1280) -> BrowserTab { open(width, 800) }
+
+pub fn open_touch_screen(width: Int, height: Int) -> BrowserTab {
+  open(width, height, has_touch_screen: true)
+}
+
+pub fn open_phone() -> BrowserTab { open_touch_screen(390, 800) }
 
 // The device stops asking for less motion, so the page has to pause for a reason of its own.
 pub fn reload(tab: BrowserTab) {
@@ -55,7 +54,9 @@ pub fn skip_tides(tab: BrowserTab, count: Int) {
   wait(frame)
 }
 
-// Takes a page that has just been opened to her wait for a tide of year 1.
+// Plays a page that has just been opened up to her wait for a tide of year 1. It's slow, so use it
+// where getting there is part of the test, as when a flag is to be scored or the map repainted on
+// the way. Otherwise use `reopen_at`.
 pub fn hurry_to(tab: BrowserTab, tide: Tide) {
   var to_go = Int(tide)
 
@@ -77,8 +78,21 @@ pub fn hurry_to_july(tab: BrowserTab) {
   expect text_of(tab, "#date") == "8 July"
 }
 
-// Opens a diary of year 1 at a beat of a tide's outing. `rest` is the JSON for its other fields.
-pub fn reopen_at(tab: BrowserTab, tide: Tide, beat: Int, rest: Str = `"flags":[]`) {
-  tab.store(:local, "diary", "\{\"year\":1,\"played\":{tide * 36_000 + beat},{rest}}")
+// Stores a diary and reloads, which reaches any beat of any outing at once. Nothing that was done
+// in the tab before is left. `outing` counts from the year's first, so in year 1 it's the tide. She
+// arrives on beat 4,000, sets off on 9,000, and is done on 35,999. A flag is a tide and a step, and
+// a party is a date such as "17 March".
+pub fn reopen_at(
+  tab: BrowserTab,
+  outing: Int,
+  beat: Int,
+  year: Int = 1,
+  flags: [(Int, Int)] = [],
+  parties: [Str] = [],
+) {
+  planted = flags.map(((tide, step)) => "[{tide},{step}]").join(",")
+  booked = parties.map(name => "{date_named(name)}").join(",")
+  moment = "\"year\":{year},\"played\":{outing * 36_000 + beat}"
+  tab.store(:local, "diary", "\{{moment},\"flags\":[{planted}],\"parties\":[{booked}]}")
   reload(tab)
 }
