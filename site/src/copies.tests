@@ -6,7 +6,7 @@ import ./drawing/course
 import ./helpers/in_almanac { book_parties, turn_to }
 import ./helpers/on_map { click_map }
 import ./helpers/tabs { frame, open_paused, open_playing, reload, reopen_at }
-import ./helpers/texts { is_paused_at_a_stroll, news, strokes, text_of }
+import ./helpers/texts { is_paused_at, news, strokes, text_of }
 import ./rules/calendar { clock_text, date_text }
 import ./rules/tides
 
@@ -25,7 +25,7 @@ fn expect_september(tab: BrowserTab) {
   expect text_of(tab, "#date, #clock") == "27 September | 11:31, year 1" and strokes(tab) == 520
   expect text_of(tab, "#verdict")
     == "She rode 14.7 km, 4.7 km past your flag. Within 0.5 km: 0 of 1 flag."
-  expect news(tab) == "Next party: 27 September." and is_paused_at_a_stroll(tab)
+  expect news(tab) == "Next party: 27 September." and is_paused_at(tab, "Stroll")
 }
 
 test "a forgotten tab catches up as it comes to the front, and carries on from there" {
@@ -172,7 +172,7 @@ test "catching up ends the slowing down and the old troubles, and lets go of a p
   tab.set_storage_full(false)
   tab.store(:local, "diary", `{"year":1,"played":112000,"flags":[]}`)
   wait(frame)
-  expect strokes(tab) == 3 and is_paused_at_a_stroll(tab) and not tab.is_visible(css(".whisper"))
+  expect strokes(tab) == 3 and is_paused_at(tab, "Stroll") and not tab.is_visible(css(".whisper"))
   expect text_of(tab, ".notebook h2, #trouble p") == "My notebook | {carried_on}"
 }
 

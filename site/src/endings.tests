@@ -4,8 +4,10 @@ import ./drawing/course
 import ./drawing/felt
 import ./drawing/point { Point }
 import ./drawing/water
-import ./helpers/ink { Line, has_words, line_from, read_canvas }
-import ./helpers/on_map { Pose, is_in_view, lawn, map_color, poses_at, shows }
+import ./helpers/ink { has_words, line_from }
+import ./helpers/on_map {
+  Pose, bubble_over, is_in_view, lawn, map_color, outcry_at, poses_at, shows,
+}
 import ./helpers/tabs { hurry_to, open_paused, play_for, skip_tides }
 import ./helpers/texts { text_of }
 import ./rules/river
@@ -14,19 +16,6 @@ import ./rules/tides
 with test_tabs
 
 const names: List<Text> = ["faded", "ran aground", "blown flat", "flooded out", "home!"]
-
-const cries: List<Text> = [
-  "It's fizzled out!", "Oof. Sand!", "Blown flat!", "Too much flood!", "HOME!",
-]
-
-fn cries_at(tab: BrowserTab, her: Point) -> Text? {
-  read_canvas(
-    tab,
-    "#action",
-    Line { middle: her.moved(-13.7, -86.0), size: 19.0, tilt: -0.05 },
-    cries,
-  )
-}
 
 const beside_the_moon = Point(650.0, 63.0)
 
@@ -55,7 +44,7 @@ test "she sinks where the ride ends and says why, with the wind or the flood the
 
   play_for(tab, "Trot", 500ms)
   expect poses_at(tab, her) == [:up_to_her_neck]
-  expect cries_at(tab, her) == cry
+  expect outcry_at(tab, bubble_over(her)) == cry
   first_gust = Point(1280.0 - 1.5 * 170.0 - 14.0, 340.0 + 200.0 * felt.wobble(20))
   expect shows(tab, "#action", felt.purple, first_gust) == is_windy
   river_color = map_color(tab, "#water", her)
@@ -74,7 +63,7 @@ test "when she runs aground she sits on sand that's drawn bare, and says so" {
     play_for(tab, "Trot", 250ms * (5_500 + 80 * step).ceil_div(3_000))
     expect poses_at(tab, her) == [:sitting]
     expect shows(tab, "#water", felt.sand, her)
-    expect cries_at(tab, her) == "Oof. Sand!"
+    expect outcry_at(tab, bubble_over(her)) == "Oof. Sand!"
     skip_tides(tab, 2)
   }
 }
@@ -87,7 +76,7 @@ test "when she gets home she cheers on her lawn" {
   // She jumps for joy, and this catches her as she lands.
   play_for(tab, "Stroll", 11250ms)
   expect poses_at(tab, lawn) == [:cheering]
-  expect cries_at(tab, lawn.moved(0.0, -30.0)) == "HOME!"
+  expect outcry_at(tab, bubble_over(lawn, is_cheering: true)) == "HOME!"
 }
 
 test "a canter shows how a ride ended with no outcry, and names it where the smallest phone can see" {
@@ -113,7 +102,7 @@ test "a canter shows how a ride ended with no outcry, and names it where the sma
   wait(500ms)
   expect text_of(tab, "article:first-of-type h3") == entry
   expect (poses_at(tab, her), names_in_view(tab)) == ([pose], [name])
-  expect not shows(tab, "#action", felt.white, her.moved(-14.0, -107.0))
+  expect not shows(tab, "#action", felt.white, bubble_over(her).moved(0.0, -15.0))
 
   // Paused, she's waiting for the next bore, which has no ending yet.
   tab.click("Pause")

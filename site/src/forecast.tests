@@ -1,8 +1,7 @@
-import test_tabs { BrowserTab }
+import test_tabs
 import ./drawing/course
 import ./drawing/point { Point }
-import ./helpers/ink { Line, read_canvas }
-import ./helpers/on_map { click_map, has_flagpole }
+import ./helpers/on_map { click_map, cloth_at, has_flagpole, label_at }
 import ./helpers/tabs { open_paused, play_for }
 import ./helpers/texts { no_flag, text_of }
 
@@ -48,18 +47,13 @@ test "a flag that's planted in the middle of a ride waits for the next, and each
   expect text_of(tab, "#flag") == no_flag and not has_flagpole(tab, 150.0)
 }
 
-fn label_of_flag(tab: BrowserTab, step: F64) -> Text? {
-  line = Line { middle: course.at(step).moved(36.0, -42.0), size: 13.5, is_white: true }
-  read_canvas(tab, "#markers", line, ["this ride", "next bore"])
-}
-
 test "a flag's label says which ride it's for" {
   set_time_limit(120s)
   tab = open_paused()
   tab.type("Flag", "50")
-  expect label_of_flag(tab, 50.0) == "next bore"
+  expect label_at(tab, cloth_at(50.0)) == "next bore"
   play_for(tab, "Trot", 500ms)
   tab.type("Flag", "100")
-  expect label_of_flag(tab, 50.0) == "this ride"
-  expect label_of_flag(tab, 100.0) == "next bore"
+  expect label_at(tab, cloth_at(50.0)) == "this ride"
+  expect label_at(tab, cloth_at(100.0)) == "next bore"
 }

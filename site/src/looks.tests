@@ -3,9 +3,10 @@ import test_tabs { BrowserTab, css, wait }
 import ./drawing/course
 import ./drawing/felt
 import ./drawing/point { Point }
-import ./helpers/ink { Line, hex, read_canvas }
+import ./helpers/ink { hex }
 import ./helpers/on_map {
-  expect_clear_homecoming, is_unflagged, lawn, map_color, point_at_map, shows,
+  bubble_over, cloth_at, expect_clear_homecoming, is_unflagged, label_at, lawn, map_color,
+  outcry_at, point_at_map, shows,
 }
 import ./helpers/tabs { frame, hurry_to, open_paused, play_for, reopen_at }
 import ./helpers/texts { text_of }
@@ -87,19 +88,13 @@ test "her head, the bubble and a flag at home are clear of one another, from the
   expect_clear_homecoming(tab, lawn, 11.0)
 }
 
-// What's written on the flag whose cloth has this middle, if every stroke of it shows.
-fn label_at(tab: BrowserTab, middle: Point) -> Text? {
-  line = Line { middle: middle.moved(0.0, 5.0), size: 13.5, is_white: true }
-  read_canvas(tab, "#markers", line, ["this ride", "next bore"])
-}
-
 test "a flag that would cover another flies just above it, with its pole behind the other's label" {
   set_time_limit(120s)
   tab = open_paused()
   for (ridden, waiting) in [(151, 151), (138, 142), (142, 138)] {
     reopen_at(tab, 0, 9_000, flags: [(0, ridden), (1, waiting)])
-    lower = course.at(F64(ridden)).moved(36.0, -47.0)
-    upper = Point(course.at(F64(waiting)).x + 36.0, lower.y - 31.0)
+    lower = cloth_at(F64(ridden))
+    upper = Point(cloth_at(F64(waiting)).x, lower.y - 31.0)
     expect label_at(tab, lower) == "this ride" and label_at(tab, upper) == "next bore"
   }
 }
@@ -130,18 +125,17 @@ test "her outcry and two flags just past where she sinks can each be read whole"
   play_for(tab, "Trot", 500ms)
   tab.type("Flag", "151")
   play_for(tab, "Trot", 1s)
-  (bubble, foot) = (course.at(147.0).moved(-14.0, -92.0), course.at(151.0))
-  cry = Line { middle: bubble.moved(0.3, 6.0), size: 19.0, tilt: -0.05 }
-  expect read_canvas(tab, "#action", cry, ["It's fizzled out!"]) == "It's fizzled out!"
+  (bubble, cloth) = (bubble_over(course.at(147.0)), cloth_at(151.0))
+  expect outcry_at(tab, bubble) == "It's fizzled out!"
   expect is_unflagged(tab, bubble, 72, 12)
-  above = Point(foot.x + 36.0, bubble.y - 42.0)
+  above = Point(cloth.x, bubble.y - 42.0)
   expect label_at(tab, above) == "this ride"
   expect label_at(tab, above.moved(0.0, -31.0)) == "next bore"
 
   // They come down again as she trudges home.
   play_for(tab, "Trot", 500ms)
-  expect label_at(tab, foot.moved(36.0, -47.0)) == "this ride"
-  expect label_at(tab, foot.moved(36.0, -78.0)) == "next bore"
+  expect label_at(tab, cloth) == "this ride"
+  expect label_at(tab, cloth.moved(0.0, -31.0)) == "next bore"
 }
 
 test "nothing covers the outcry, even a flag's foot or the flag under the pointer" {
@@ -149,6 +143,7 @@ test "nothing covers the outcry, even a flag's foot or the flag under the pointe
   tab = open_paused()
   reopen_at(tab, 0, 22_000, flags: [(0, 158), (1, 160)])
   point_at_map(tab, course.at(154.0))
-  expect shows(tab, "#action", felt.white, course.at(147.0).moved(-14.0, -107.0))
-  expect is_unflagged(tab, course.at(147.0).moved(-14.0, -92.0), 72, 12)
+  bubble = bubble_over(course.at(147.0))
+  expect shows(tab, "#action", felt.white, bubble.moved(0.0, -15.0))
+  expect is_unflagged(tab, bubble, 72, 12)
 }

@@ -1,7 +1,7 @@
 import test_tabs { BoundingBox, BrowserTab, TestColor, css, wait }
 import ./drawing/felt
 import ./drawing/point { Point }
-import ./helpers/in_margin { balloon_at }
+import ./helpers/in_margin { balloon_at, slot_x }
 import ./helpers/ink { Line, has_words, hex, line_from, read_canvas }
 import ./helpers/tabs { frame, hurry_to, open_paused, play_for, reopen_at, skip_tides }
 import ./helpers/texts { text_of }
@@ -12,10 +12,7 @@ with test_tabs
 
 // A slot of the margin, at the depth that stands for `distance` steps.
 fn spot_in(box: BoundingBox, slot: F64, slots: Int, distance: Int) -> Point {
-  Point(
-    48.0 + (slot + 0.5) * (box.width - 58.0) / F64(slots),
-    40.0 + (box.height - 78.0) * F64(distance) / 200.0,
-  )
+  Point(slot_x(box.width, slot, slots), 40.0 + (box.height - 78.0) * F64(distance) / 200.0)
 }
 
 fn color_in(tab: BrowserTab, slot: F64, slots: Int, distance: Int) -> TestColor {

@@ -2,6 +2,7 @@ import random
 import test_tabs { css, wait }
 import ./drawing/course
 import ./drawing/felt
+import ./helpers/in_margin { margin_width, slot_x }
 import ./helpers/on_map { shows }
 import ./helpers/tabs { frame, hurry_to, open_paused, open_phone, play_for, skip_tides }
 import ./helpers/texts { text_of }
@@ -23,15 +24,15 @@ test "a ride is written up when it ends, with the newest on top" {
 test "pointing at a stroke opens its entry and traces the ride on the river" {
   tab = open_paused()
   play_for(tab, "Gallop", 1s)
-  pitch = (tab.bounding_box(css("#fringe")).width - 58.0) / 104.0
-  tab.point_at(css("#fringe"), 48.0 + 2.5 * pitch, 40.0)
+  width = margin_width(tab)
+  tab.point_at(css("#fringe"), slot_x(width, 2.0, 104), 40.0)
   wait(frame)
   expect text_of(tab, "article h3") == "2 January, 10:30 15.6 km"
   expect shows(tab, "#markers", felt.white, course.at(150.0))
   expect not shows(tab, "#markers", felt.white, course.at(160.0))
 
   // There's no peeking at a ride that's still to come.
-  tab.point_at(css("#fringe"), 48.0 + 14.5 * pitch, 40.0)
+  tab.point_at(css("#fringe"), slot_x(width, 14.0, 104), 40.0)
   expect text_of(tab, ".notebook h2") == "My notebook" and tab.count(css("article")) == 6
 }
 
@@ -79,11 +80,11 @@ test "whatever a finger does, the notebook only looks back from a tap until a ta
   tab = open_phone()
   play_for(tab, "Gallop", 1s)
   strokes = css("#fringe")
-  pitch = (tab.bounding_box(strokes).width - 58.0) / 104.0
+  width = margin_width(tab)
   var tapped: Int? = none
   for _ in 0..40 {
     slot = dice.below(18)
-    x = 48.0 + (F64(slot) + 0.5) * pitch
+    x = slot_x(width, F64(slot), 104)
     match dice.below(4) {
       0 => {
         tab.tap(css("#thought"))

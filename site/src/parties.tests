@@ -2,7 +2,7 @@
 import test_tabs { BrowserTab, becomes_true, css, wait }
 import ./drawing/point { Point }
 import ./helpers/in_almanac { book_parties, parties_booked, press_date }
-import ./helpers/in_margin { balloon_at }
+import ./helpers/in_margin { balloon_at, margin_width, slot_x }
 import ./helpers/on_map { click_map, expect_clear_homecoming, guests, is_unflagged, lawn }
 import ./helpers/tabs { frame, open_paused, play_for, reload, reopen_at, skip_tides }
 import ./helpers/texts { newest_entry, news, strokes, text_of }
@@ -11,8 +11,7 @@ with test_tabs
 
 fn balloon_of(tab: BrowserTab, stroke: Int) -> Text {
   slots = min((strokes(tab) else panic("the margin has a count")) + 90, 705)
-  pitch = (tab.bounding_box(css("#fringe")).width - 58.0) / F64(slots)
-  balloon_at(tab, 48.0 + (F64(stroke) + 0.5) * pitch)
+  balloon_at(tab, slot_x(margin_width(tab), F64(stroke), slots))
 }
 
 test "a washout is settled as the date's last ride ends, and still counts as one of the three" {
@@ -61,7 +60,7 @@ test "a new page has no parties, a ride home after midnight counts, and Start ov
   expect becomes_true(90s, () => tab.is_visible("Turn the page"))
   tab.click("Pause")
   expect news(tab) == "Triumphs: 1 of 1 party."
-  balloon = 48.0 + 145.5 * (tab.bounding_box(css("#fringe")).width - 58.0) / 705.0
+  balloon = slot_x(margin_width(tab), 145.0, 705)
   expect balloon_at(tab, balloon) == "whole"
   tab.click("Turn the page")
   wait(frame)

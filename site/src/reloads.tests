@@ -4,7 +4,7 @@ import ./drawing/course
 import ./drawing/felt
 import ./helpers/on_map { click_map, shows }
 import ./helpers/tabs { frame, hurry_to, open_paused, open_phone, play_for, reload, skip_tides }
-import ./helpers/texts { is_paused_at_a_stroll, no_flag, no_score, strokes, text_of }
+import ./helpers/texts { is_paused_at, no_flag, no_score, strokes, text_of }
 
 with test_tabs
 
@@ -19,7 +19,7 @@ test "a reload keeps the moment, the strokes, the flags and the score" {
   reload(tab)
   wait(2s)
   expect text_of(tab, "#date, #clock") == "2 January | 22:05, year 1"
-  expect is_paused_at_a_stroll(tab) and strokes(tab) == 3
+  expect is_paused_at(tab, "Stroll") and strokes(tab) == 3
   expect text_of(tab, "#flag") == "Your flag is at 10.0 km."
   expect text_of(tab, "#verdict")
     == "She rode 14.7 km, right to your flag! Within 0.5 km: 1 of 1 flag."
@@ -49,7 +49,7 @@ test "a ride that has only just begun has still begun after a reload" {
 
   reload(tab)
   expect text_of(tab, ".slip h2, #flag") == "Next bore: 1 January, 22:05 | {no_flag}"
-  expect is_paused_at_a_stroll(tab)
+  expect is_paused_at(tab, "Stroll")
   tab.type("Flag", "153")
   play_for(tab, "Trot", 1s)
   expect text_of(tab, "#verdict")
@@ -64,7 +64,7 @@ test "a reload loses nothing at a gallop, and only a first visit starts by itsel
   wait(1s)
   expect strokes(tab) == 14
   reload(tab)
-  expect strokes(tab) == 14 and is_paused_at_a_stroll(tab)
+  expect strokes(tab) == 14 and is_paused_at(tab, "Stroll")
 }
 
 test "a pause in the middle of a ride is there a week later, in a new tab" {
@@ -187,7 +187,7 @@ test "the keyboard can start over, which lets go of a stroke that was picked" {
   expect tab.is_focused("No")
   tab.press("tab")
   tab.press("enter")
-  expect strokes(tab) == 0 and is_paused_at_a_stroll(tab)
+  expect strokes(tab) == 0 and is_paused_at(tab, "Stroll")
   skip_tides(tab, 3)
   expect text_of(tab, ".notebook h2") == "My notebook"
 }
@@ -202,7 +202,7 @@ test "a finger can start over, even while the calendar is slowing for a ride hom
   tab.tap("Yes")
   wait(1s)
   expect text_of(tab, "#date, #clock") == "1 January | 08:50, year 1"
-  expect is_paused_at_a_stroll(tab) and not tab.is_visible(css(".whisper"))
+  expect is_paused_at(tab, "Stroll") and not tab.is_visible(css(".whisper"))
 }
 
 test "starting over forgets the old diary even when storage is full" {

@@ -3,20 +3,17 @@ import test_tabs { BrowserTab, becomes_true, css, wait }
 import ./drawing/felt
 import ./drawing/lane
 import ./helpers/in_almanac { book_parties, parties_booked, press_date }
+import ./helpers/in_margin { slot_x }
 import ./helpers/ink { hex }
 import ./helpers/on_map { guests, is_in_view, shows }
 import ./helpers/tabs {
   frame, open_paused, open_phone, open_touch_screen, play_for, reload, reopen_at, skip_tides,
 }
-import ./helpers/texts { newest_entry, news, strokes, text_of }
+import ./helpers/texts { is_paused_at, newest_entry, news, strokes, text_of }
 
 with test_tabs
 
 fn watch(tab: BrowserTab) -> Text { text_of(tab, "#date, #clock") }
-
-fn is_paused_at(tab: BrowserTab, pace: Str) -> Bool {
-  tab.is_visible("Play") and text_of(tab, ".paces [aria-pressed=true]") == pace
-}
 
 fn go_there(tab: BrowserTab) {
   tab.click("Go there")
@@ -79,7 +76,7 @@ test "it enters the rides on the way, scores the flag, and leaves the party's ri
 
     // January's full moon hangs under the 33rd of the margin's 235 slots.
     box = tab.bounding_box(css("#fringe"))
-    moon = tab.color_at(css("#fringe"), 48.0 + 33.0 * (box.width - 58.0) / 235.0, box.height - 25.0)
+    moon = tab.color_at(css("#fringe"), slot_x(box.width, 32.5, 235), box.height - 25.0)
     expect hex(moon) == felt.moonlight
   }
 

@@ -72,6 +72,30 @@ pub fn has_flagpole(tab: BrowserTab, step: F64) -> Bool {
   shows(tab, "#markers", felt.brown, course.at(step).moved(0.0, -15.0))
 }
 
+// The middle of the cloth of a flag at this step, when nothing is in its way.
+pub fn cloth_at(step: F64) -> Point { course.at(step).moved(36.0, -47.0) }
+
+// What's written on the flag whose cloth has this middle, if every stroke of it shows.
+pub fn label_at(tab: BrowserTab, cloth: Point) -> Text? {
+  line = Line { middle: cloth.moved(0.0, 5.0), size: 13.5, is_white: true }
+  read_canvas(tab, "#markers", line, ["this ride", "next bore"])
+}
+
+// The middle of her speech bubble. It's higher when she's cheering.
+pub fn bubble_over(her: Point, is_cheering: Bool = false) -> Point {
+  her.moved(-14.0, if is_cheering { -122.0 } else { -92.0 })
+}
+
+const outcries: List<Text> = [
+  "It's fizzled out!", "Oof. Sand!", "Blown flat!", "Too much flood!", "HOME!",
+]
+
+// What's written in the bubble that has this middle, if every stroke of it shows.
+pub fn outcry_at(tab: BrowserTab, bubble: Point) -> Text? {
+  line = Line { middle: bubble.moved(0.3, 6.0), size: 19.0, tilt: -0.05 }
+  read_canvas(tab, "#action", line, outcries)
+}
+
 // Whether the flags, which are drawn over everything else, leave a box of the map alone.
 pub fn is_unflagged(tab: BrowserTab, middle: Point, half_width: Int, half_height: Int) -> Bool {
   for right in -half_width..=half_width by 6 {
@@ -86,16 +110,12 @@ pub fn is_unflagged(tab: BrowserTab, middle: Point, half_width: Int, half_height
 // Her head, the bubble and the label of a flag at 20.0 km are each whole. `leap` is how far she is
 // off the ground.
 pub fn expect_clear_homecoming(tab: BrowserTab, her: Point, leap: F64) {
-  (head, bubble) = (her.moved(0.0, -50.0 - leap), her.moved(-14.0, -122.0))
-  label = course.at(200.0).moved(-76.0, -47.0)
+  (head, bubble) = (her.moved(0.0, -50.0 - leap), bubble_over(her, is_cheering: true))
   expect shows(tab, "#action", skin, head)
     and shows(tab, "#action", felt.orange, head.moved(0.0, -7.0))
   expect is_unflagged(tab, head, 24, 12) and is_unflagged(tab, bubble, 48, 24)
-
-  cry = Line { middle: bubble.moved(0.3, 6.0), size: 19.0, tilt: -0.05 }
-  expect read_canvas(tab, "#action", cry, ["HOME!"]) == "HOME!"
-  words = Line { middle: label.moved(0.0, 5.0), size: 13.5, is_white: true }
-  expect read_canvas(tab, "#markers", words, ["this ride"]) == "this ride"
+  expect outcry_at(tab, bubble) == "HOME!"
+  expect label_at(tab, course.at(200.0).moved(-76.0, -47.0)) == "this ride"
 }
 
 // The guests are told by their coats, and their mood by whether a head is bowed or an arm raised.

@@ -6,8 +6,8 @@ pub const no_score = "Click a bend's name to peek at its depth."
 
 pub fn text_of(tab: BrowserTab, selector: Str) -> Text { tab.texts(css(selector)).join(" | ") }
 
-pub fn is_paused_at_a_stroll(tab: BrowserTab) -> Bool {
-  tab.is_visible("Play") and text_of(tab, "[aria-pressed=true]") == "Stroll"
+pub fn is_paused_at(tab: BrowserTab, pace: Str) -> Bool {
+  tab.is_visible("Play") and text_of(tab, "[aria-pressed=true]") == pace
 }
 
 pub fn strokes(tab: BrowserTab) -> Int? {
