@@ -5,7 +5,7 @@ import test_tabs { BrowserTab, css, wait }
 import ./drawing/course
 import ./helpers/in_almanac { book_parties, turn_to }
 import ./helpers/on_map { click_map }
-import ./helpers/tabs { frame, open_paused, open_playing, reload, reopen_at }
+import ./helpers/tabs { frame, open_paused, open_playing, reload, reopen_at, skip_tides }
 import ./helpers/texts { is_paused_at, news, strokes, text_of }
 import ./rules/calendar { clock_text, date_text }
 import ./rules/tides
@@ -120,6 +120,16 @@ test "whatever is pressed on a page that hasn't heard of a change is dropped, an
   expect_september(tab)
   expect text_of(tab, "#trouble p") == carried_on
   expect tab.value("Flag") == "0" and not tab.is_visible(css(".almanac"))
+}
+
+test "a press that changes nothing doesn't replace another tab's diary" {
+  set_time_limit(120s)
+  (one, other) = (open_paused(), open_paused())
+  click_map(one, course.at(50.0))
+  skip_tides(other, 2)
+  click_map(one, course.at(50.0))
+  reload(other)
+  expect strokes(other) == 2
 }
 
 test "a slide that began on the old diary plants nothing in the new one" {

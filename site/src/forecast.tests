@@ -1,7 +1,7 @@
 import test_tabs
 import ./drawing/course
 import ./drawing/point { Point }
-import ./helpers/on_map { click_map, cloth_at, has_flagpole, label_at }
+import ./helpers/on_map { click_map, has_flagpole }
 import ./helpers/tabs { open_paused, play_for }
 import ./helpers/texts { no_flag, text_of }
 
@@ -45,15 +45,4 @@ test "a flag that's planted in the middle of a ride waits for the next, and each
   expect text_of(tab, "#verdict")
     == "She rode 15.3 km, 0.3 km past your flag. Within 0.5 km: 1 of 2 flags."
   expect text_of(tab, "#flag") == no_flag and not has_flagpole(tab, 150.0)
-}
-
-test "a flag's label says which ride it's for" {
-  set_time_limit(120s)
-  tab = open_paused()
-  tab.type("Flag", "50")
-  expect label_at(tab, cloth_at(50.0)) == "next bore"
-  play_for(tab, "Trot", 500ms)
-  tab.type("Flag", "100")
-  expect label_at(tab, cloth_at(50.0)) == "this ride"
-  expect label_at(tab, cloth_at(100.0)) == "next bore"
 }

@@ -3,6 +3,7 @@ import test_tabs { BrowserTab, css }
 
 pub const no_flag = "Where will she sink? Click the river to plant a flag, or slide one."
 pub const no_score = "Click a bend's name to peek at its depth."
+pub const not_kept = "Your place isn't being kept: the browser won't store it."
 
 pub fn text_of(tab: BrowserTab, selector: Str) -> Text { tab.texts(css(selector)).join(" | ") }
 

@@ -43,6 +43,33 @@ test "the page only turns once its year is over, and never past the last year" {
   expect diary.year == next and diary.is_over() == (next == year)
 }
 
+test "skipping to any date gives the page that skipping a tide at a time does, flag and all" {
+  set_time_limit(120s)
+  var start = Diary(each(1, 2, 9999))
+  start.play(each(0, 5_000, 31_999))
+  start.plant_flag(150)
+  expect start.book_party(75) is none
+  var slow = copy start
+  for date in 1..365 {
+    while tides.time_of(slow.current().tide) / calendar.day % 365 < date { slow.skip_ahead() }
+    var fast = copy start
+    fast.skip_to(date)
+    expect fast == slow
+    expect tides.time_of(fast.current().tide) - fast.now() == 50 * calendar.minute
+  }
+}
+
+test "skipping to a date does nothing once she has arrived for its first bore" {
+  // The first bore of 9 January is that of tide 15.
+  beat = each(3_999, 4_000, 4_001, 9_000, 40_000, 400_000)
+  var page = Diary(1)
+  page.play(15 * outing.length + beat - 4_000)
+  var later = copy page
+  later.skip_to(8)
+  if beat == 3_999 { page.play(1) }
+  expect later == page
+}
+
 test "a page reads back as it was, with a flag on every bore so far" {
   var diary = Diary(each(1, 2, 9999))
   for turn in 0..=706 {

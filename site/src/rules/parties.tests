@@ -2,7 +2,7 @@ import random
 import ./calendar { day }
 import ./outing
 
-// The ticket's words: of the bores on a date, the first to get home, or else the last.
+// Of the bores on a date, it's the first to get home, or else the last.
 fn deciding_ride(year_of_rides: [Ride], date: Date) -> Ride {
   that_day = year_of_rides.filter(ride => tides.time_of(ride.tide) / day % 365 == date)
   that_day.first_where(ride => ride.distance == 200) else that_day[that_day.size - 1]
@@ -53,31 +53,4 @@ test "a party on New Year's Eve is settled on its own page, however late its las
   page.play(706 * outing.length)
   last = tides.first_of(page.year + 1) - 1
   expect settled(page) == [Outcome { tide: last, is_triumph: false }] and next(page) is none
-}
-
-test "skipping to any date gives the page that skipping a tide at a time does, flag and all" {
-  set_time_limit(120s)
-  var start = Diary(each(1, 2, 9999))
-  start.play(each(0, 5_000, 31_999))
-  start.plant_flag(150)
-  expect start.book_party(75) is none
-  var slow = copy start
-  for date in 1..365 {
-    while tides.time_of(slow.current().tide) / day % 365 < date { slow.skip_ahead() }
-    var fast = copy start
-    fast.skip_to(date)
-    expect fast == slow
-    expect tides.time_of(fast.current().tide) - fast.now() == 50 * calendar.minute
-  }
-}
-
-test "skipping to a date does nothing once she has arrived for its first bore" {
-  // The first bore of 9 January is that of tide 15.
-  beat = each(3_999, 4_000, 4_001, 9_000, 40_000, 400_000)
-  var page = Diary(1)
-  page.play(15 * outing.length + beat - 4_000)
-  var later = copy page
-  later.skip_to(8)
-  if beat == 3_999 { page.play(1) }
-  expect later == page
 }

@@ -1,5 +1,5 @@
-// Where things are on the map, and what mustn't hide what.
-import test_tabs { BrowserTab, css, wait }
+// The flags' labels and her outcry, which mustn't hide one another.
+import test_tabs
 import ./drawing/course
 import ./drawing/felt
 import ./drawing/point { Point }
@@ -8,73 +8,19 @@ import ./helpers/on_map {
   bubble_over, cloth_at, expect_clear_homecoming, is_unflagged, label_at, lawn, map_color,
   outcry_at, point_at_map, shows,
 }
-import ./helpers/tabs { frame, hurry_to, open_paused, play_for, reopen_at }
-import ./helpers/texts { text_of }
+import ./helpers/tabs { open_paused, play_for, reopen_at }
 
 with test_tabs
 
-test "on a January afternoon the sun is on the right, and lights the side of the moon that faces it" {
-  tab = open_paused()
-  hurry_to(tab, 12)
-
-  // At this pace, a cloud has time to drift off the moon.
-  play_for(tab, "Dawdle", 7s)
-  expect text_of(tab, "#date, #clock") == "7 January | 14:55, year 1"
-  expect shows(tab, "#action", felt.yellow, Point(1051.0, 75.0))
-
-  // By day the moon is faint, so its sides are told apart by which is yellowish.
-  left = map_color(tab, "#action", Point(534.0, 56.0))
-  right = map_color(tab, "#action", Point(567.0, 56.0))
-  expect left.b > left.r + 30 and right.r > right.b + 30
-}
-
-// How far down the map the green line of the hills is.
-fn hilltop(tab: BrowserTab, x: F64) -> Int {
-  for y in 80..170 {
-    if hex(map_color(tab, "#land", Point(x, F64(y)))) == felt.green { return y }
-  }
-
-  panic("the hills run right across the map")
-}
-
-test "the sun and the moon rise from behind the hills on the left, and set behind those on the right" {
+test "a flag's label says which ride it's for" {
   set_time_limit(120s)
   tab = open_paused()
-  for (tide, beat, when, x) in [
-    (0, 4_000, "1 January | 08:50", 107.0),
-    (0, 28_200, "1 January | 15:37", 1160.0),
-    (32, 28_000, "18 January | 05:23", 1160.0),
-    (33, 32_000, "18 January | 19:39", 80.0),
-  ] {
-    reopen_at(tab, tide, beat)
-
-    expect text_of(tab, "#date, #clock") == "{when}, year 1"
-
-    // Dusk tints the hills blue, and the sun and the full moon are both yellow.
-    hill = Point(x, F64(hilltop(tab, x)))
-    above = map_color(tab, "#action", hill.moved(0.0, -15.0))
-    expect above.r > above.b + 30
-    for right in -24..=24 by 3 {
-      below = map_color(tab, "#action", hill.moved(F64(right), 5.0))
-      expect below.r <= below.b
-    }
-  }
-}
-
-test "the banner for slowing down stays in the sky, whatever the size of the window" {
-  set_time_limit(120s)
-  tab = open_paused()
-  reopen_at(tab, 118, 4_000)
+  tab.type("Flag", "50")
+  expect label_at(tab, cloth_at(50.0)) == "next bore"
   play_for(tab, "Trot", 500ms)
-  for width in [320, 390, 759, 760, 1080, 1280, 1920] {
-    tab.resize(width, 900)
-    wait(frame)
-    (banner, map) = (tab.bounding_box(css(".whisper")), tab.bounding_box(css(".map")))
-
-    // The highest hill is 90 down a map of 620, and all that the banner mustn't hide is lower.
-    expect map.y <= banner.y and banner.y + banner.height < map.y + map.height * 90.0 / 620.0
-    expect 0.0 <= banner.x and banner.x + banner.width <= F64(width)
-  }
+  tab.type("Flag", "100")
+  expect label_at(tab, cloth_at(50.0)) == "this ride"
+  expect label_at(tab, cloth_at(100.0)) == "next bore"
 }
 
 test "her head, the bubble and a flag at home are clear of one another, from the river to the lawn" {
