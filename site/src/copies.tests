@@ -5,7 +5,7 @@ import test_tabs { BrowserTab, css, wait }
 import ./drawing/course
 import ./helpers/in_almanac { book_parties, turn_to }
 import ./helpers/on_map { click_map }
-import ./helpers/tabs { frame, open_paused, open_playing, reload, reopen_at, skip_tides }
+import ./helpers/tabs { frame, open_paused, open_playing, reload, reopen_at }
 import ./helpers/texts { is_paused_at, news, strokes, text_of }
 import ./rules/calendar { clock_text, date_text }
 import ./rules/tides
@@ -124,12 +124,20 @@ test "whatever is pressed on a page that hasn't heard of a change is dropped, an
 
 test "a press that changes nothing doesn't replace another tab's diary" {
   set_time_limit(120s)
-  (one, other) = (open_paused(), open_paused())
-  click_map(one, course.at(50.0))
-  skip_tides(other, 2)
-  click_map(one, course.at(50.0))
-  reload(other)
-  expect strokes(other) == 2
+  tab = open_paused()
+  click_map(tab, course.at(50.0))
+
+  // Both diaries have their next flag at 5.0 km, so whether or not this tab has caught up, a click
+  // there moves nothing.
+  theirs = `{"year":1,"played":76000,"flags":[[0,50],[2,50]],"parties":[]}`
+  is_heard = each(false, true)
+  tab.store(:local, "diary", theirs, is_heard: is_heard)
+  wait(frame)
+  expect strokes(tab) == if is_heard { 2 } else { 0 }
+
+  click_map(tab, course.at(50.0))
+  expect tab.stored(:local, "diary") == theirs
+  expect strokes(tab) == 2 and text_of(tab, "#trouble p") == carried_on
 }
 
 test "a slide that began on the old diary plants nothing in the new one" {
