@@ -1,5 +1,4 @@
 """Drives the built site in a real Chromium, for what a page test can't ask of the browser."""
-import base64
 import functools
 import http.server
 import json
@@ -168,10 +167,6 @@ class Tab:
                 self.click("Next month")
             self.click(date)
         self.click("Close")
-
-    def screenshot(self, path):
-        with open(path, "wb") as picture:
-            picture.write(base64.b64decode(self.call("Page.captureScreenshot")["data"]))
 
 
 def wait_until(condition, what):

@@ -1,5 +1,5 @@
 #!/usr/bin/env python3
-"""With the browser's font set larger, the buttons still work and the words keep to their places."""
+"""With the browser's font set larger, real clicks on the buttons work, in five tight windows."""
 import sys
 
 sys.dont_write_bytecode = True

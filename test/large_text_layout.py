@@ -1,5 +1,5 @@
 #!/usr/bin/env python3
-"""With large text, the page is in order in any window, even when it has the most to say."""
+"""With the browser's font set larger, the page's fullest states are in order in every window."""
 import sys
 
 sys.dont_write_bytecode = True
