@@ -5,7 +5,7 @@ import test_tabs { BrowserTab, css, wait }
 import ./drawing/course
 import ./helpers/in_almanac { book_parties, turn_to }
 import ./helpers/on_map { click_map }
-import ./helpers/tabs { frame, open_paused, open_playing, reload, reopen_at }
+import ./helpers/tabs { frame, open_paused, open_playing, reload, reopen_at, skip_tides }
 import ./helpers/texts { is_paused_at, news, strokes, text_of }
 import ./rules/calendar { clock_text, date_text }
 import ./rules/tides
@@ -67,6 +67,46 @@ test "a window follows the one beside it, even when that one starts over" {
   wait(frame)
   expect text_of(first, ".today, .slip, .notebook, .margin") == blank
   expect text_of(first, "#trouble p") == carried_on and text_of(second, "#trouble p") == ""
+}
+
+test "a tab that was left in the almanac at the year's end catches up with the next year" {
+  set_time_limit(120s)
+  first = open_paused()
+  reopen_at(first, 704, 35_999)
+  first.click("Plan a party")
+  expect first.is_visible(css(".almanac"))
+  first.hide()
+
+  second = open_paused()
+  second.click("Turn the page")
+  second.type("Flag", "60")
+  second.click("Next tide")
+  first.show()
+  wait(1s)
+  expect not first.is_visible(css(".almanac")) and is_paused_at(first, "Stroll")
+  expect text_of(first, "#date, #clock") == "1 January | 17:44, year 2" and strokes(first) == 1
+  expect text_of(first, "#verdict")
+    == "She rode 6.0 km, right to your flag! Within 0.5 km: 1 of 1 flag."
+  expect text_of(first, "#trouble p") == carried_on
+}
+
+test "catching up leaves Start over's question open, and a no leaves the kept diary alone" {
+  set_time_limit(120s)
+  first = open_paused()
+  first.click("Start over")
+  first.hide()
+
+  second = open_paused()
+  skip_tides(second, 3)
+  kept = second.stored(:local, "diary")
+  first.show()
+  wait(1s)
+  expect first.is_visible("Start over?")
+  first.click("No")
+  wait(1s)
+  expect text_of(first, "#date, #clock") == "2 January | 22:05, year 1" and strokes(first) == 3
+  expect is_paused_at(first, "Stroll") and text_of(first, "#trouble p") == carried_on
+  expect first.stored(:local, "diary") == kept
 }
 
 test "a tab trots on when another is opened and changes nothing" {

@@ -4,7 +4,7 @@ import ./drawing/point { Point }
 import ./helpers/in_margin { balloon_at, slot_x }
 import ./helpers/ink { Line, has_words, hex, line_from, read_canvas }
 import ./helpers/tabs { frame, hurry_to, open_paused, play_for, reopen_at, skip_tides }
-import ./helpers/texts { text_of }
+import ./helpers/texts { strokes, text_of }
 import ./rules/calendar { date_text }
 import ./rules/rides { Ride }
 
@@ -51,6 +51,25 @@ test "the moons appear under the scallops only once she has seen it" {
   expect text_of(tab, "#thought").contains("I've been drawing the MOON!")
   expect hex(color_in(tab, new_moon, 98 + 90, under_the_strokes)) == felt.moon_shadow
   expect hex(color_in(tab, full_moon, 98 + 90, under_the_strokes)) == felt.moonlight
+}
+
+test "her thought changes with the count of strokes, and her last one stays on a new page" {
+  set_time_limit(120s)
+  impatient = "Only seven hundred tides to go. Hurry the calendar, and watch the margin."
+  wise = "Both equinoxes! It isn't a surfing diary at all. It's the moon's calendar."
+  tab = open_paused()
+  for (year, count, thought) in [
+    (1, 1, "One stroke for each ride, as long as the ride. Just to keep count."),
+    (1, 2, impatient),
+    (1, 11, impatient),
+    (1, 12, "They're getting shorter. Is it me?"),
+    (1, 559, "A scallop for every new moon and every full one, and the longest by the equinox."),
+    (1, 560, wise),
+    (2, 0, wise),
+  ] {
+    reopen_at(tab, count, 4_000, year: year)
+    expect strokes(tab) == count and text_of(tab, "#thought") == thought
+  }
 }
 
 // These are blue, gold, purple, brown and red.

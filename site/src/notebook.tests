@@ -21,6 +21,22 @@ test "a ride is written up when it ends, with the newest on top" {
   expect text_of(tab, "article h3") == "1 January, 22:05 15.3 km | 1 January, 09:40 14.7 km"
 }
 
+test "it has her last six rides, and her opening words until there are that many" {
+  tab = open_paused()
+  opening = ".notebook > article + p:last-child"
+  skip_tides(tab, 5)
+  expect tab.count(css("article")) == 5
+  expect text_of(tab, opening).starts_with("Twice a day the tide sends a wave")
+
+  skip_tides(tab, 1)
+  expect tab.count(css("article")) == 6 and not text_of(tab, ".notebook").contains("Twice a day")
+
+  skip_tides(tab, 1)
+  headings = tab.texts(css("article h3"))
+  expect headings.size == 6
+  expect headings[0] == "4 January, 12:11 14.6 km" and headings[5] == "1 January, 22:05 15.3 km"
+}
+
 test "pointing at a stroke opens its entry and traces the ride on the river" {
   tab = open_paused()
   play_for(tab, "Gallop", 1s)

@@ -87,6 +87,24 @@ test "a new page has no parties, a ride home after midnight counts, and Start ov
   expect news(tab) == "" and parties_booked(tab) == ""
 }
 
+test "each party gets its own remark, by how it went and how many came before it" {
+  set_time_limit(120s)
+  tab = open_paused()
+  book_parties(tab, ["27 September", "2 March", "17 March"])
+  for (rides, when, remark) in [
+    (2, "2 March, 22:52", "The party was a washout. They saved me a damp sausage roll."),
+    (1, "17 March, 10:38", "A triumph of a party. Was carried twice round the lawn."),
+    (1, "27 September, 12:21", "Missed my own party. A washout. The cat had the trifle."),
+  ] {
+    tab.click("Go there")
+    skip_tides(tab, rides)
+    expect newest_entry(tab).starts_with(when)
+    expect text_of(tab, "article:first-of-type > :last-child") == remark
+  }
+
+  expect news(tab) == "Triumphs: 1 of 3 parties."
+}
+
 const for_the_party = "Slowing down for the party."
 
 test "a gallop slows for each party's rides and the first ride home, and for nothing else" {

@@ -66,6 +66,20 @@ test "a paused map stays wherever it's scrolled to" {
   expect is_in_view(tab, course.garden) and not is_in_view(tab, lane.slipway)
 }
 
+test "catching up finds her again though she's on the same spot, and G with no party doesn't" {
+  set_time_limit(120s)
+  tab = open_phone()
+  tab.scroll_by(css(".map-window"), 400.0, 0.0)
+  wait(6s)
+  tab.press("g")
+  wait(1s)
+  expect not is_in_view(tab, lane.slipway)
+
+  tab.store(:local, "diary", `{"year":1,"played":112000,"flags":[]}`)
+  wait(1s)
+  expect is_in_view(tab, lane.slipway)
+}
+
 test "whatever is pressed, the map shows her or the blur's moon unless it has just been touched" {
   set_time_limit(300s)
   var dice = random.new(each(1, 2))
