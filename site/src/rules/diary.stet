@@ -24,8 +24,7 @@ pub type Diary {
   claim outing.arrival <= @played < @plan.size * outing.length
   // Each flag is for one of this year's bores, and none is for a later one than the next.
   claim every tide, _ in @flags {
-    spec index = tide - tides.first_of(@year)
-    0 <= index < @plan.size and (index - 1) * outing.length + outing.launch <= @played
+    0 <= tide - tides.first_of(@year) < @plan.size and launch_of(@year, tide - 1) <= @played
   }
   claim every method except [turn_page] { carries_on(old self, self) }
   claim every method except [turn_page] { keeps_its_invitations(old self, self) }
@@ -143,14 +142,6 @@ pub fn Diary.flag_for(self, tide: Tide) -> Step? { @flags.get(tide) }
 // Plants the flag for the next bore, or moves it.
 pub fn Diary.plant_flag(edit self, step: Step) {
   claim if @next_tide() is some(tide) { @flag_for(tide) == step }
-
-  // Nobody can cheat, by planting or moving the flag for a ride that has begun.
-  claim every i in 0..@plan.size {
-    if i * outing.length + outing.launch <= @played {
-      @flag_for(@plan[i].tide) == (old self).flag_for(@plan[i].tide)
-    }
-  }
-
   claim only_flags_the_next(old self, self)
 
   tide = @next_tide() else return

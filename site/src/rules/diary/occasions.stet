@@ -18,9 +18,9 @@ pub fn Diary.beats_to_homecoming(self) -> Size? {
 
   // No ride home comes sooner.
   claim if not has_headed_home(self) {
-    every i in 0..@plan.size {
-      if @plan[i].ending == :home {
-        result is some(beats) and @played + beats <= i * outing.length + outing.launch
+    every ride in @plan {
+      if ride.ending == :home {
+        result is some(beats) and @played + beats <= launch_of(@year, ride.tide)
       }
     }
   }
@@ -39,10 +39,10 @@ pub fn Diary.beats_to_party(self) -> Size? {
       and @has_guests(ride.tide)
   }
 
-  claim every i in 0..@plan.size {
-    spec launch = i * outing.length + outing.launch
-    if launch > @played and @has_guests(@plan[i].tide) {
-      result is some(beats) and @played + beats <= launch
+  // No ride with guests comes sooner.
+  claim every ride in @plan {
+    if @has_guests(ride.tide) and not has_begun(self, ride.tide) {
+      result is some(beats) and @played + beats <= launch_of(@year, ride.tide)
     }
   }
 

@@ -2,16 +2,17 @@
 // apart from the code that it judges, so that one slip can't change both.
 part of diary
 
-// Whether she has set off on this bore. That goes by the beat, and not by `next_tide`.
-spec fn has_begun(page: Diary, tide: Tide) -> Bool {
-  (tide - tides.first_of(page.year)) * outing.length + outing.launch <= page.played
+// The beat of a year's page on which she sets off on this bore.
+spec fn launch_of(year: Year, tide: Int) -> Int {
+  (tide - tides.first_of(year)) * outing.length + outing.launch
 }
+
+// Whether she has set off on this bore. That goes by the beat, and not by `next_tide`.
+spec fn has_begun(page: Diary, tide: Tide) -> Bool { launch_of(page.year, tide) <= page.played }
 
 // She has set off on one of the year's rides home.
 pub spec fn has_headed_home(page: Diary) -> Bool {
-  any i in 0..page.plan.size {
-    page.plan[i].ending == :home and i * outing.length + outing.launch <= page.played
-  }
+  any ride in page.plan { ride.ending == :home and has_begun(page, ride.tide) }
 }
 
 // She has set off on this bore of the page's year, and it has guests.
@@ -22,6 +23,7 @@ pub spec fn has_headed_for_a_party(page: Diary, tide: Tide) -> Bool {
 pub spec fn beats_between(was: Diary, now: Diary) -> Int { now.played - was.played }
 
 // It's the same year, time hasn't gone back, and each ride that had begun has the flag that it had.
+// So nobody can cheat, by planting or moving a flag once she has set off.
 spec fn carries_on(was: Diary, now: Diary) -> Bool {
   now.year == was.year and now.played >= was.played and every tide: Tide {
     if has_begun(was, tide) { now.flag_for(tide) == was.flag_for(tide) }
