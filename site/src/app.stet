@@ -18,7 +18,7 @@ import ./shelf
 
 // Every handler and task has to change the diary through book's functions, which have claims.
 claim never uses Diary.new except [
-  book.first_page,
+  book.kept_or_blank,
   book.turn_page,
   book.start_over,
   Diary.from_text,

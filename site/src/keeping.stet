@@ -6,11 +6,11 @@ import ./shelf
 pub view Keeping(children: view()) {
   <div class="keeping">
     <div id="trouble" role="status">
-      if shelf.found is :unreadable {
+      if shelf.at_opening is :unreadable {
         <p>"Couldn't read the old diary, so this is a new one."</p>
       }
-      if shelf.was_carried_on { <p>"The diary was carried on elsewhere."</p> }
-      if shelf.is_refused {
+      if shelf.standing.notice == :carried_on { <p>"The diary was carried on elsewhere."</p> }
+      if shelf.standing.notice == :refused {
         <p>"Your place isn't being kept: the browser won't store it."</p>
       }
     </div>

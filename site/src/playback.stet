@@ -25,7 +25,7 @@ const end_of_applause = 31_000
 pub var pace = Pace.stroll
 
 pub var is_paused =
-  shelf.found is not :nothing or Window.matches_media("(prefers-reduced-motion: reduce)")
+  shelf.at_opening is not :nothing or Window.matches_media("(prefers-reduced-motion: reduce)")
 
 // A hurried calendar drops to a stroll for the year's first ride home and for each party, which it
 // would be a shame to miss.
@@ -81,7 +81,7 @@ task run_calendar {
 task watch_the_shelf {
   loop {
     if Window.is_visible() { shelf.look() }
-    if shelf.is_out_of_date {
+    if shelf.standing.is_out_of_date {
       await sleep(100ms)
     } else {
       await Window.wait_for(["storage", "visibilitychange", "pageshow"])
@@ -90,7 +90,7 @@ task watch_the_shelf {
 }
 
 task stay_up_to_date {
-  run while shelf.is_out_of_date
+  run while shelf.standing.is_out_of_date
 
   catch_up()
 }
@@ -201,7 +201,7 @@ fn pause_at(date: Date) {
 fn catch_up() {
   claim @is_paused and @pace == :stroll and not @is_lingering
   claim every kept: diary.Diary {
-    if shelf.latest == kept.to_text() { book.page == kept }
+    if shelf.standing.has_seen(kept) { book.page == kept }
   }
 
   book.catch_up()

@@ -6,6 +6,24 @@ const storage_key = "diary"
 
 pub type Found = nothing | unreadable | page(Diary)
 
+// The browser turned down the latest change, or another copy made it and this one has caught up.
+pub type Notice = refused | carried_on
+
+// How this copy of the page stands with the shelf.
+pub type Standing {
+  // The text that it last opened from there or put there.
+  last_seen: Text?,
+  // Whether another copy has changed the kept diary. If so, this one catches up before anything
+  // more is drawn, which drops whatever had just been done to the old page.
+  pub readonly is_out_of_date: Bool = false,
+  pub readonly notice: Notice? = none,
+}
+
+pub var standing = Standing { last_seen: Storage.get(:local, storage_key) }
+
+// What was there when this copy opened or last caught up, unless that has been cleared.
+pub var at_opening = make_out(@standing.last_seen)
+
 fn make_out(kept: Text?) -> Found {
   claim (result == :nothing) == (kept is none)
   claim every page: Diary {
@@ -21,28 +39,20 @@ spec fn is_news(kept: Text?, seen: Text?) -> Bool {
   kept != seen and kept is some(text) and Diary.from_text(text) is not none
 }
 
-// What this copy of the page last found there or put there.
-pub var latest = Storage.get(:local, storage_key)
+// This is the diary that it last opened or stored.
+pub spec fn Standing.has_seen(self, page: Diary) -> Bool { @last_seen == page.to_text() }
 
-// What was there when the page opened or last caught up, unless that has been cleared.
-pub var found = make_out(@latest)
-
-// Whether the browser turned down the latest change.
-pub var is_refused = false
-
-// Whether another copy has changed the kept diary. If so, playback catches up before anything more
-// is drawn, which drops whatever had just been done to the old page.
-pub var is_out_of_date = false
-
-// Whether this copy has caught up with another, and has changed nothing since.
-pub var was_carried_on = false
+// The page is on the shelf, unless this copy is out of date or the browser refused it.
+pub spec fn Standing.has_kept_if_possible(self, page: Diary) -> Bool {
+  @is_out_of_date or @notice == :refused or @has_seen(page)
+}
 
 pub fn look() {
   claim last Storage.get(:local, storage_key) returned kept
-    and @is_out_of_date == is_news(kept, @latest)
+    and @standing.is_out_of_date == is_news(kept, @standing.last_seen)
 
   kept = Storage.get(:local, storage_key)
-  @is_out_of_date = kept != @latest and make_out(kept) is :page(_)
+  @standing.is_out_of_date = kept != @standing.last_seen and make_out(kept) is :page(_)
 }
 
 // A page that hasn't changed isn't put back.
@@ -53,44 +63,45 @@ pub fn keep(page: Diary) {
 
   // It never replaces a diary that this page hasn't seen, and only holds back for one.
   claim before Storage.set(area, name, _) {
-    last Storage.get(area, name) returned kept and not is_news(kept, old @latest)
+    last Storage.get(area, name) returned kept and not is_news(kept, old @standing.last_seen)
   }
 
   claim last Storage.get(:local, storage_key) returned kept
-    and @is_out_of_date == is_news(kept, old @latest)
+    and @standing.is_out_of_date == is_news(kept, old @standing.last_seen)
 
-  claim @is_out_of_date or @is_refused or @latest == page.to_text()
-  claim @latest == old @latest or Storage.set returned true
-  claim if @is_refused { Storage.set returned false }
+  claim @standing.has_kept_if_possible(page)
+  claim @standing.last_seen == old @standing.last_seen or Storage.set returned true
+  claim if @standing.notice == :refused { Storage.set returned false }
 
   text = page.to_text()
   look()
-  @is_refused = false
-  if @is_out_of_date or @latest == text { return }
+  if @standing.notice == :refused { @standing.notice = none }
+  if @standing.is_out_of_date or @standing.last_seen == text { return }
 
-  @was_carried_on = false
-  if Storage.set(:local, storage_key, text) { @latest = text } else { @is_refused = true }
+  if Storage.set(:local, storage_key, text) {
+    @standing.last_seen = text
+    @standing.notice = none
+  } else {
+    @standing.notice = :refused
+  }
 }
 
 // Leaves things as a reload would find them.
 pub fn catch_up() {
-  claim last Storage.get(:local, storage_key) returned kept and @latest == kept
+  claim last Storage.get(:local, storage_key) returned kept and @standing.last_seen == kept
   claim every page: Diary {
-    if @latest == page.to_text() { @found == :page(page) }
+    if @standing.has_seen(page) { @at_opening == :page(page) }
   }
 
   claim Storage.set never called
 
-  @latest = Storage.get(:local, storage_key)
-  @found = make_out(@latest)
-  @is_refused = false
-  @is_out_of_date = false
-  @was_carried_on = true
+  @standing = Standing { last_seen: Storage.get(:local, storage_key), notice: :carried_on }
+  @at_opening = make_out(@standing.last_seen)
 }
 
 // Even a browser that's too full to keep a new diary will let go of the old one.
 pub fn clear() {
   _ = Storage.set(:local, storage_key, none)
-  @latest = none
-  @found = :nothing
+  @standing.last_seen = none
+  @at_opening = :nothing
 }
