@@ -3,6 +3,7 @@ import widgets/tooltips { Tooltips }
 import ./almanac { Almanac, PlanParty }
 import ./book
 import ./controls { Controls }
+import ./copies  // Its tasks start with the page.
 import ./forecast { Forecast, YearEnd }
 import ./keeping { Keeping }
 import ./lettering/handwriting
@@ -15,6 +16,7 @@ import ./rules/calendar { clock_text, date_text }
 import ./rules/diary { Diary }
 import ./rules/rides
 import ./shelf
+import ./start_over { StartOver }
 
 // Every handler and task has to change the diary through book's functions, which have claims.
 claim never uses Diary.new except [
@@ -53,7 +55,7 @@ claim never uses book.skip_to except [playback.go_to_party]
 
 // It only goes back when someone has said yes, or to catch up with the diary that's kept.
 claim before book.start_over() { dialog.confirm returned true }
-claim never uses book.catch_up except [playback.catch_up]
+claim never uses book.catch_up except [copies.catch_up]
 
 // Only the river and the slider plant flags, and only the button at the year's end turns the page.
 claim never uses book.plant_flag except [RiverMap, Forecast]
@@ -97,7 +99,7 @@ view Page() {
         <YearEnd/>
       }
       <Notebook/>
-      <Keeping><PlanParty/></Keeping>
+      <Keeping><PlanParty/><StartOver/></Keeping>
     </aside>
     <Margin/>
     if playback.is_planning { <Almanac/> }

@@ -1,6 +1,7 @@
 // The buttons and keys that run the calendar.
 import icons { Icon }
 import widgets/shortcuts { Command, Keys }
+import ./map
 import ./playback { Pace }
 
 type Control = toggle_pause | skip_ahead | go_to_party | set_pace(Pace)
@@ -20,6 +21,10 @@ fn command_for(pace: Pace) -> Command<Control> {
   Command { id: Control.set_pace(pace), label: pace.label, keys: "{Int(pace) + 1}" }
 }
 
+fn go_to_party() {
+  if playback.go_to_party() { map.find_her_again() }
+}
+
 pub fn hear(event: KeyEvent) {
   if playback.is_planning { return }
   commands = [@pause, skip, go_there] + Pace.all.map(command_for)
@@ -27,7 +32,7 @@ pub fn hear(event: KeyEvent) {
   match control {
     :toggle_pause => playback.toggle_pause()
     :skip_ahead => playback.skip_ahead()
-    :go_to_party => playback.go_to_party()
+    :go_to_party => go_to_party()
     :set_pace(pace) => playback.set_pace(pace)
   }
 }
@@ -36,7 +41,7 @@ pub view GoThere() {
   <button
     data-tip="Skip to her wait for the party's first bore, and pause"
     data-tip-keys={go_there.keys}
-    on.click={playback.go_to_party()}
+    on.click={go_to_party()}
   >
     {go_there.label}
   </button>

@@ -28,8 +28,7 @@ pub view Forecast(bore: Bore) {
           "Where will she sink? Click the river to plant a flag, or slide one."
         }
       </span>
-      // A slide that began on the old diary doesn't go on in the one that it has caught up with.
-      <Slider key={playback.catch_ups}/>
+      <Slider/>
     </label>
     <Verdict/>
     <PartyNews/>

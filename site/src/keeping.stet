@@ -1,8 +1,7 @@
-// What the page says about keeping your place, and the button that gives it up.
-import ./playback
+// What the page says about keeping your place.
 import ./shelf
 
-// `children` share the button's row.
+// `children` are a row of buttons, under whatever there is to say.
 pub view Keeping(children: view()) {
   <div class="keeping">
     <div id="trouble" role="status">
@@ -15,6 +14,5 @@ pub view Keeping(children: view()) {
       }
     </div>
     children()
-    <button on.click={playback.offer_to_start_over()}>"Start over"</button>
   </div>
 }

@@ -21,7 +21,7 @@ var hovered: Step? = none
 
 live month = calendar.month_at(playback.now)
 
-live pictured = picture.of(book.page, playback.is_blur)
+live pictured = picture.of(book.page, playback.is_too_fast)
 
 live frame = Frame {
   ride: @pictured.ride,
@@ -64,11 +64,15 @@ action hold_still() {
   await sleep(5s)
 }
 
+// Where `follow_her` last scrolled the map to.
+var scrolled_to: F64? = none
+
+// This is for a leap in time, which may leave her on the very spot where she was.
+pub fn find_her_again() { @scrolled_to = none }
+
 // On a narrow screen the map scrolls sideways, and keeps her in view. It only goes to each place
-// once, so that it can be scrolled away while she stands still. A trip to a party counts as a new
-// place, even from the slipway, and so does catching up.
+// once, so that it can be scrolled away while she stands still.
 fn follow_her(window_on_map: HTMLElement) {
-  var scrolled_to: (F64, Int)? = none
   loop {
     _ = await Window.next_frame()
     is_peeking = window_on_map.query_selector("[aria-expanded=true]") is not none
@@ -76,9 +80,9 @@ fn follow_her(window_on_map: HTMLElement) {
 
     middle = action.focus_of(@frame).x / map_width * F64(window_on_map.scroll_width)
     left = middle - F64(window_on_map.client_width) / 2.0
-    place = (left, playback.trips + playback.catch_ups)
-    if scrolled_to != place { window_on_map.scroll_left = left }
-    scrolled_to = place
+    if @scrolled_to == left { continue }
+    window_on_map.scroll_left = left
+    @scrolled_to = left
   }
 }
 

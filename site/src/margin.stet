@@ -19,10 +19,12 @@ tested claim (@cursor is none) == (@picked is none)
 
 pub live insight = insights.after(tides.first_of(playback.year) + playback.ride_count)
 
-task start_afresh {
-  restart on playback.year, playback.ride_count == 0, playback.catch_ups
+pub fn let_go() { @cursor = none }
 
-  @cursor = none
+task start_afresh {
+  restart on playback.year, playback.ride_count == 0
+
+  let_go()
 }
 
 fn fitted_to(width: F64, height: F64) -> Fringe {
@@ -73,8 +75,8 @@ pub view Margin() {
         // A finger that moves is scrolling. One that taps gives the focus, so a blur lets go.
         on.pointermove={if not event.touch { pick(event) }}
         on.click={pick(event)}
-        on.pointerleave={if not event.touch { @cursor = none }}
-        on.blur={@cursor = none}
+        on.pointerleave={if not event.touch { let_go() }}
+        on.blur={let_go()}
         on.keydown.left={move_cursor(-1)}
         on.keydown.right={move_cursor(1)}
         on.mount={await keep_painted(element)}

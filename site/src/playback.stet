@@ -1,5 +1,4 @@
 // The state of the calendar: where it has got to, and how fast it's going.
-import widgets/dialog
 import ./book
 import ./rules/calendar { Date }
 import ./rules/diary
@@ -7,6 +6,7 @@ import ./rules/outing
 import ./rules/parties
 import ./rules/tides { Tide }
 import ./shelf
+import ./start_over
 
 pub table Pace | label: Str | beats_a_millisecond: Int | meaning: Str {
   dawdle       | "Dawdle"   | 1                        | "A tide in 36 seconds"
@@ -34,12 +34,6 @@ pub var is_lingering = false
 // Time and its keys wait while this is true.
 pub var is_planning = false
 
-// How often Go there has been used, so that a phone's map can find her again each time.
-pub var trips = 0
-
-// How often this copy of the page has caught up with another, so that views can start afresh.
-pub var catch_ups = 0
-
 // How long the calendar has really been running.
 pub var seconds = 0.0
 
@@ -53,7 +47,9 @@ pub live has_guests = book.page.has_guests(@ride.tide)
 pub live outcomes = parties.settled(book.page)
 pub live is_year_over = book.page.is_over()
 live true_pace = if @is_lingering { Pace.stroll } else { @pace }
-pub live is_blur = @true_pace is :canter | :gallop and not @is_paused and not @is_year_over
+
+// The tides are going by too fast to follow one ride at a time.
+pub live is_too_fast = @true_pace is :canter | :gallop and not @is_paused and not @is_year_over
 
 // The page says when it's lingering, which would give away a ride that could still be flagged.
 tested claim if @is_lingering {
@@ -61,10 +57,7 @@ tested claim if @is_lingering {
 }
 
 task run_calendar {
-  run while not @is_paused
-    and not @is_year_over
-    and not @is_planning
-    and not offer_to_start_over.running
+  run while not @is_paused and not @is_year_over and not @is_planning and not start_over.is_asking
 
   var last_frame = (await Window.next_frame()).to_int_clamped()
   loop {
@@ -74,25 +67,6 @@ task run_calendar {
     @seconds += F64(elapsed) / 1000.0
     last_frame = frame
   }
-}
-
-// Another copy may be changing the diary at every frame, and catching up takes longer than one. So
-// a hidden copy waits until it's shown, and one in view rests after each time.
-task watch_the_shelf {
-  loop {
-    if Window.is_visible() { shelf.look() }
-    if shelf.standing.is_out_of_date {
-      await sleep(100ms)
-    } else {
-      await Window.wait_for(["storage", "visibilitychange", "pageshow"])
-    }
-  }
-}
-
-task stay_up_to_date {
-  run while shelf.standing.is_out_of_date
-
-  catch_up()
 }
 
 fn play(beats: Size) {
@@ -168,7 +142,9 @@ pub fn skip_ahead() {
   @is_lingering = false
 }
 
-pub fn go_to_party() {
+// Gives whether there was a party to go to.
+pub fn go_to_party() -> Bool {
+  claim result == (parties.next(old book.page) is not none)
   claim @pace == old @pace
   claim diary.only_plays_on(old book.page, book.page)
   claim diary.could_be_skipped_to(old book.page, book.page)
@@ -183,9 +159,13 @@ pub fn go_to_party() {
   // It books no party, and calls none off.
   claim book.page.parties.dates == (old book.page).parties.dates
 
-  if parties.next(book.page) is some(date) { pause_at(date) }
+  date = parties.next(book.page) else return false
+  pause_at(date)
+  true
 }
 
+// This is only apart from `go_to_party` for the proof's sake. Without the search for the next party
+// in sight, these claims are quick to prove and need no steps.
 fn pause_at(date: Date) {
   claim @is_paused and not @is_lingering and @pace == old @pace
   claim diary.only_plays_on(old book.page, book.page)
@@ -193,45 +173,14 @@ fn pause_at(date: Date) {
   claim diary.could_be_skipped_to(old book.page, book.page)
 
   book.skip_to(date)
-  @trips += 1
   @is_paused = true
   @is_lingering = false
 }
 
-fn catch_up() {
-  claim @is_paused and @pace == :stroll and not @is_lingering
-  claim every kept: diary.Diary {
-    if shelf.standing.has_seen(kept) { book.page == kept }
-  }
+pub fn pause_at_a_stroll() {
+  claim identical(book.page, old book.page)
 
-  book.catch_up()
-  @catch_ups += 1
-  @is_planning = false
-  pause_at_a_stroll()
-}
-
-fn start_over() {
-  claim @is_paused and identical(book.page, diary.Diary(1))
-
-  book.start_over()
-  pause_at_a_stroll()
-}
-
-fn pause_at_a_stroll() {
   @pace = :stroll
   @is_paused = true
   @is_lingering = false
-}
-
-pub action offer_to_start_over() {
-  skip if running
-
-  is_sure = await dialog.confirm(
-    "Start over?",
-    detail: "This forgets every stroke, flag and score, and goes back to 1 January of year 1.",
-    accept: "Yes",
-    decline: "No",
-    is_destructive: true,
-  )
-  if is_sure { start_over() }
 }

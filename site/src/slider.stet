@@ -12,7 +12,15 @@ const plain_slide = 20.0
 // A press that's `undecided` has where it landed, and the step that it would plant.
 type Press = planting | undecided(x: F64, y: F64, step: Step?) | ignored
 
-pub view Slider() {
+// The key of the slider that's drawn.
+var serial = 0
+
+// A browser goes on dragging a knob for as long as its slider is there, so this draws a new one.
+pub fn drop_the_slide() { @serial += 1 }
+
+pub view Slider() { <Track key={@serial}/> }
+
+view Track() {
   // The keys and the mouse always plant, so that's how it rests.
   var press = Press.planting
 
