@@ -75,7 +75,7 @@ button[aria-pressed="true"], button[aria-pressed="true"]:hover { background: var
 
 .slip { display: grid; gap: 4px; padding: 10px 12px; background: #fff2b3; box-shadow: 1px 2px 5px rgb(80 60 0 / 0.25); rotate: 0.6deg; font-size: 0.95rem }
 .slip label { gap: 2px; color: var(--red); font-size: inherit }
-.slip input { width: 100%; touch-action: pan-y pinch-zoom }
+.slip input { width: 100% }
 #verdict { color: var(--navy) }
 #parties { font-weight: 700 }
 .next-party { display: flex; flex-wrap: wrap; align-items: center; justify-content: space-between; gap: 2px 4px }

@@ -105,7 +105,9 @@ pub view RiverMap() {
         on.pointermove={@hovered = step_under(event)}
         on.pointerleave={@hovered = none}
         on.click={
-          if not presses.is_second and step_under(event) is some(step) { book.plant_flag(step) }
+          if not presses.repeats_a_button_press and step_under(event) is some(step) {
+            book.plant_flag(step)
+          }
         }
         role="presentation"
         on.mount={await keep_layer(element, () => @pictured.river_time, water.draw)}
