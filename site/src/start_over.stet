@@ -26,4 +26,6 @@ fn forget_everything() {
   playback.pause_at_a_stroll()
 }
 
-pub view StartOver() { <button on.click={ask()}>"Start over"</button> }
+pub view StartOver() {
+  <button id="start-over" on.click={ask()}>"Start over"</button>
+}

@@ -3,8 +3,10 @@ import math { pi }
 import ../rules/river { Step, home, steps_a_bend }
 import ./point { Point, mix }
 
+// site/style.css gives the map its shape by the same two numbers, which have to agree.
 pub const map_width = 1200.0
 pub const map_height = 620.0
+
 pub const garden = Point(1122.0, 350.0)
 
 // The open sea is this many steps below the slipway.

@@ -6,6 +6,7 @@ import ./point { Point }
 
 pub type Pen = CanvasRenderingContext2D
 
+// site/style.css repeats paper, ink, pencil, navy and the two colors of the moon, and has to agree.
 pub const paper = "#fdf9ec"
 pub const ink = "#26304a"
 pub const pencil = "#6f6a62"
