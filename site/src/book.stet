@@ -15,7 +15,7 @@ pub var page = kept_or_blank()
 
 pub fn play(beats: Size) {
   claim diary.only_plays_on(old @page, @page) and diary.beats_between(old @page, @page) <= beats
-  claim shelf.standing.has_kept_if_possible(@page)
+  claim shelf.has_kept_if_possible(@page)
 
   @page.play(beats)
   shelf.keep(@page)
@@ -23,7 +23,7 @@ pub fn play(beats: Size) {
 
 pub fn skip_ahead() {
   claim diary.only_plays_on(old @page, @page) and diary.stops_at_next_wait(old @page, @page)
-  claim shelf.standing.has_kept_if_possible(@page)
+  claim shelf.has_kept_if_possible(@page)
 
   @page.skip_ahead()
   shelf.keep(@page)
@@ -32,7 +32,7 @@ pub fn skip_ahead() {
 pub fn skip_to(date: Date) {
   claim diary.only_plays_on(old @page, @page) and diary.stops_for_first_bore(old @page, @page, date)
   claim diary.could_be_skipped_to(old @page, @page)
-  claim shelf.standing.has_kept_if_possible(@page)
+  claim shelf.has_kept_if_possible(@page)
 
   @page.skip_to(date)
   shelf.keep(@page)
@@ -45,7 +45,7 @@ pub fn turn_page() {
     identical(@page, old @page)
   }
 
-  claim shelf.standing.has_kept_if_possible(@page)
+  claim shelf.has_kept_if_possible(@page)
 
   @page.turn_page()
   shelf.keep(@page)
@@ -54,7 +54,7 @@ pub fn turn_page() {
 pub fn plant_flag(step: Step) {
   claim diary.only_flags_the_next(old @page, @page)
   claim if @page.next_tide() is some(tide) { @page.flag_for(tide) == step }
-  claim shelf.standing.has_kept_if_possible(@page)
+  claim shelf.has_kept_if_possible(@page)
 
   @page.plant_flag(step)
   shelf.keep(@page)
@@ -68,7 +68,7 @@ pub fn book_party(date: Date) -> Refusal? {
     identical(@page, old @page)
   }
 
-  claim if result is none { shelf.standing.has_kept_if_possible(@page) }
+  claim if result is none { shelf.has_kept_if_possible(@page) }
 
   refusal = @page.book_party(date)
   if refusal is none { shelf.keep(@page) }
@@ -83,7 +83,7 @@ pub fn call_off_party(date: Date) -> Refusal? {
     identical(@page, old @page)
   }
 
-  claim if result is none { shelf.standing.has_kept_if_possible(@page) }
+  claim if result is none { shelf.has_kept_if_possible(@page) }
 
   refusal = @page.call_off_party(date)
   if refusal is none { shelf.keep(@page) }
@@ -92,7 +92,7 @@ pub fn call_off_party(date: Date) -> Refusal? {
 
 pub fn catch_up() {
   claim every kept: Diary {
-    if shelf.standing.has_seen(kept) { @page == kept }
+    if shelf.has_seen(kept) { @page == kept }
   }
 
   shelf.catch_up()
@@ -101,7 +101,7 @@ pub fn catch_up() {
 
 pub fn start_over() {
   claim identical(@page, Diary(1))
-  claim shelf.standing.has_kept_if_possible(@page)
+  claim shelf.has_kept_if_possible(@page)
 
   shelf.clear()
   @page = Diary(1)

@@ -13,7 +13,7 @@ import ./slider
 task watch_the_shelf {
   loop {
     if Window.is_visible() { shelf.look() }
-    if shelf.standing.is_out_of_date {
+    if shelf.is_out_of_date {
       await sleep(100ms)
     } else {
       await Window.wait_for(["storage", "visibilitychange", "pageshow"])
@@ -22,7 +22,7 @@ task watch_the_shelf {
 }
 
 task stay_up_to_date {
-  run while shelf.standing.is_out_of_date
+  run while shelf.is_out_of_date
 
   catch_up()
 }
@@ -30,7 +30,7 @@ task stay_up_to_date {
 fn catch_up() {
   claim playback.is_paused and playback.pace == :stroll and not playback.is_lingering
   claim every kept: Diary {
-    if shelf.standing.has_seen(kept) { book.page == kept }
+    if shelf.has_seen(kept) { book.page == kept }
   }
 
   book.catch_up()

@@ -8,8 +8,8 @@ pub view Keeping(children: view()) {
       if shelf.at_opening is :unreadable {
         <p>"Couldn't read the old diary, so this is a new one."</p>
       }
-      if shelf.standing.notice == :carried_on { <p>"The diary was carried on elsewhere."</p> }
-      if shelf.standing.notice == :refused {
+      if shelf.notice == :carried_on { <p>"The diary was carried on elsewhere."</p> }
+      if shelf.notice == :refused {
         <p>"Your place isn't being kept: the browser won't store it."</p>
       }
     </div>

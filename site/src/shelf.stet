@@ -9,20 +9,17 @@ pub type Found = nothing | unreadable | page(Diary)
 // The browser turned down the latest change, or another copy made it and this one has caught up.
 pub type Notice = refused | carried_on
 
-// How this copy of the page stands with the shelf.
-pub type Standing {
-  // The text that it last opened from there or put there.
-  last_seen: Text?,
-  // Whether another copy has changed the kept diary. If so, this one catches up before anything
-  // more is drawn, which drops whatever had just been done to the old page.
-  pub readonly is_out_of_date: Bool = false,
-  pub readonly notice: Notice? = none,
-}
-
-pub var standing = Standing { last_seen: Storage.get(:local, storage_key) }
+// The text that this copy of the page last opened from there or put there.
+var last_seen = Storage.get(:local, storage_key)
 
 // What was there when this copy opened or last caught up, unless that has been cleared.
-pub var at_opening = make_out(@standing.last_seen)
+pub var at_opening = make_out(@last_seen)
+
+// Whether another copy has changed the kept diary. If so, this one catches up before anything more
+// is drawn, which drops whatever had just been done to the old page.
+pub var is_out_of_date = false
+
+pub var notice: Notice? = none
 
 fn make_out(kept: Text?) -> Found {
   claim (result == :nothing) == (kept is none)
@@ -39,20 +36,21 @@ spec fn is_news(kept: Text?, seen: Text?) -> Bool {
   kept != seen and kept is some(text) and Diary.from_text(text) is not none
 }
 
-// This is the diary that it last opened or stored.
-pub spec fn Standing.has_seen(self, page: Diary) -> Bool { @last_seen == page.to_text() }
+// Whether this is the diary that was last opened or stored. Only claims call this and the next
+// function, which would be spec functions if those could read a var.
+pub fn has_seen(page: Diary) -> Bool { @last_seen == page.to_text() }
 
 // The page is on the shelf, unless this copy is out of date or the browser refused it.
-pub spec fn Standing.has_kept_if_possible(self, page: Diary) -> Bool {
-  @is_out_of_date or @notice == :refused or @has_seen(page)
+pub fn has_kept_if_possible(page: Diary) -> Bool {
+  @is_out_of_date or @notice == :refused or has_seen(page)
 }
 
 pub fn look() {
   claim last Storage.get(:local, storage_key) returned kept
-    and @standing.is_out_of_date == is_news(kept, @standing.last_seen)
+    and @is_out_of_date == is_news(kept, @last_seen)
 
   kept = Storage.get(:local, storage_key)
-  @standing.is_out_of_date = kept != @standing.last_seen and make_out(kept) is :page(_)
+  @is_out_of_date = kept != @last_seen and make_out(kept) is :page(_)
 }
 
 // A page that hasn't changed isn't put back.
@@ -63,45 +61,47 @@ pub fn keep(page: Diary) {
 
   // It never replaces a diary that this page hasn't seen, and only holds back for one.
   claim before Storage.set(area, name, _) {
-    last Storage.get(area, name) returned kept and not is_news(kept, old @standing.last_seen)
+    last Storage.get(area, name) returned kept and not is_news(kept, old @last_seen)
   }
 
   claim last Storage.get(:local, storage_key) returned kept
-    and @standing.is_out_of_date == is_news(kept, old @standing.last_seen)
+    and @is_out_of_date == is_news(kept, old @last_seen)
 
-  claim @standing.has_kept_if_possible(page)
-  claim @standing.last_seen == old @standing.last_seen or Storage.set returned true
-  claim if @standing.notice == :refused { Storage.set returned false }
+  claim has_kept_if_possible(page)
+  claim @last_seen == old @last_seen or Storage.set returned true
+  claim if @notice == :refused { Storage.set returned false }
 
   text = page.to_text()
   look()
-  if @standing.notice == :refused { @standing.notice = none }
-  if @standing.is_out_of_date or @standing.last_seen == text { return }
+  if @notice == :refused { @notice = none }
+  if @is_out_of_date or @last_seen == text { return }
 
   if Storage.set(:local, storage_key, text) {
-    @standing.last_seen = text
-    @standing.notice = none
+    @last_seen = text
+    @notice = none
   } else {
-    @standing.notice = :refused
+    @notice = :refused
   }
 }
 
 // Leaves things as a reload would find them.
 pub fn catch_up() {
-  claim last Storage.get(:local, storage_key) returned kept and @standing.last_seen == kept
+  claim last Storage.get(:local, storage_key) returned kept and @last_seen == kept
   claim every page: Diary {
-    if @standing.has_seen(page) { @at_opening == :page(page) }
+    if has_seen(page) { @at_opening == :page(page) }
   }
 
   claim Storage.set never called
 
-  @standing = Standing { last_seen: Storage.get(:local, storage_key), notice: :carried_on }
-  @at_opening = make_out(@standing.last_seen)
+  @last_seen = Storage.get(:local, storage_key)
+  @at_opening = make_out(@last_seen)
+  @is_out_of_date = false
+  @notice = :carried_on
 }
 
 // Even a browser that's too full to keep a new diary will let go of the old one.
 pub fn clear() {
   _ = Storage.set(:local, storage_key, none)
-  @standing.last_seen = none
+  @last_seen = none
   @at_opening = :nothing
 }
